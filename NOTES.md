@@ -1,0 +1,22 @@
+# Notes
+
+## Open questions for the owner
+1. **How long is the standard period?** SPEC.md doesn't say. It's 10 banking days, the usual default
+   for UK Direct Debit (`standard_banking_days`). It's fixed in the package, since a caller who
+   could choose the standard could get round the ban on shorter periods.
+2. **May the send day be a weekend or a holiday?** SPEC.md says "the latest day", and not the latest
+   banking day, so it may. It's often a Sunday.
+3. **May an agreement allow 0 banking days?** Yes. Read literally, no day would then be the latest,
+   but payers must be told before each debit, so the send day is the day before the debit.
+4. **Must an agreement be dated before the notice?** SPEC.md gives no such rule, so the date is
+   recorded on each result and isn't compared with anything.
+
+## Rules that must always hold
+1. A payer who is told by the send day gets the full period: at least that many banking days lie
+   between the send day and the debit, not counting either. The notice always precedes the debit.
+2. A collector is never hurried: no later day would give the full period.
+3. A due date on a non-banking day moves to the next banking day before anything is counted.
+4. A planned date is flagged exactly when it's too late, with the number of banking days it's late by.
+5. Every due date gets its own answer, in the schedule's order.
+6. Nobody gets less than the standard period unless the result names the agreement that allows it.
+7. A program that bans the opt-out can't make a shortened period.
