@@ -1,0 +1,26 @@
+import ./calendars { date, is_open_in_england, is_weekday }
+
+fn day(text: Str) -> DayNumber { date(text).day_number() }
+
+expect first_day == day("0000-01-01") and last_day == day("9999-12-31")
+
+test "a banking day stays, and any other day moves to the next one" {
+  expect on_or_after(day("2027-03-25"), is_open_in_england) == day("2027-03-25")
+  expect on_or_after(day("2027-03-26"), is_open_in_england) == day("2027-03-30")
+}
+
+test "neither the send day nor the debit counts as notice" {
+  friday = day("2027-01-15")
+  expect latest_with_notice(friday, 0, is_weekday) == day("2027-01-14")
+  expect latest_with_notice(friday, 1, is_weekday) == day("2027-01-13")
+  expect latest_with_notice(friday, 4, is_weekday) == day("2027-01-10")
+  expect latest_with_notice(friday, 5, is_weekday) == day("2027-01-07")
+}
+
+test "a search stops at the first and last dates" {
+  expect on_or_after(last_day, _ => true) == last_day
+  expect on_or_after(last_day - 5, _ => false) is none
+  expect latest_with_notice(first_day + 3, 2, _ => true) == first_day
+  expect latest_with_notice(first_day + 3, 3, _ => true) is none
+  expect latest_with_notice(first_day, 0, _ => true) is none
+}
