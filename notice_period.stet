@@ -1,4 +1,149 @@
 // Computes the latest day on which a collection notice may go out, counting banking days before
 // each due date.
+//
+// The caller supplies the payer's calendar as `is_banking_day`. It may be asked about a date more
+// than once, and has to give the same answer each time.
 
 pub module
+
+must be proved
+must not panic
+must terminate
+
+import time { Date }
+import ./banking_days { between, first_day, is_banking, last_day }
+
+// This is fixed here, since a caller who could choose the standard could make any period meet it.
+pub const standard_banking_days = 10
+
+// How many banking days of notice a payer is owed.
+pub type Period { pub readonly banking_days: Size }
+  claim @banking_days >= standard_banking_days
+
+pub type InvalidPeriod = shorter_than_standard(Size)
+
+InvalidPeriod is Shown {
+  fn text(self) -> Text {
+    match self {
+      :shorter_than_standard(days) =>
+        "a notice period of {days} is below the standard {standard_banking_days} banking days"
+    }
+  }
+}
+
+pub fn Period.standard() -> Period {
+  claim result.banking_days == standard_banking_days
+
+  Period { banking_days: standard_banking_days }
+}
+
+// Makes a period that's at least as long as the standard one.
+pub fn Period.of(days: Size) -> Period fails InvalidPeriod {
+  claim fails == (days < standard_banking_days)
+  claim if succeeds { result.banking_days == days }
+
+  if days < standard_banking_days { fail :shorter_than_standard(days) }
+  Period { banking_days: days }
+}
+
+// The last day on which the notice for one due date may go out.
+pub type Deadline {
+  pub readonly due: Date,      // As the caller gave it.
+  pub readonly debit: Date,    // The due date, or the next banking day if it isn't one.
+  pub readonly send_by: Date,  // This needn't be a banking day.
+  pub readonly period: Period,
+}
+
+// The calendar has too few banking days, in the years 0 to 9999, to give this due date a deadline.
+pub type NoDeadline = no_debit_day(Date) | no_send_day(Date)
+
+NoDeadline is Shown {
+  fn text(self) -> Text {
+    match self {
+      :no_debit_day(due) => "the calendar has no banking day on or after {due}"
+      :no_send_day(due) => "the calendar has too few banking days before {due}"
+    }
+  }
+}
+
+// Whether `debit` is the first banking day on or after `due`.
+pub spec fn moves_to(due: Int, debit: Int, is_banking_day: readonly fn(Date) -> Bool) -> Bool {
+  due <= debit
+    and is_banking(debit, is_banking_day)
+    and every skipped in due..debit { not is_banking(skipped, is_banking_day) }
+}
+
+// Whether a notice that's sent on `day` gives the payer the whole period.
+pub spec fn is_in_time(
+  day: Int,
+  debit: Int,
+  period: Period,
+  is_banking_day: readonly fn(Date) -> Bool,
+) -> Bool {
+  day < debit and between(day, debit, is_banking_day) >= period.banking_days
+}
+
+// Whether some date is in time for this due date.
+pub spec fn has_deadline(
+  due: Date,
+  period: Period,
+  is_banking_day: readonly fn(Date) -> Bool,
+) -> Bool {
+  any debit in first_day..=last_day {
+    moves_to(due.day_number(), debit, is_banking_day)
+      and any day in first_day..debit { is_in_time(day, debit, period, is_banking_day) }
+  }
+}
+
+// Whether `answer` is the right one: a notice is in time on each day up to `send_by`, and on no
+// other.
+pub spec fn is_deadline(
+  answer: Deadline,
+  due: Date,
+  period: Period,
+  is_banking_day: readonly fn(Date) -> Bool,
+) -> Bool {
+  debit = answer.debit.day_number()
+  answer.due == due
+    and answer.period == period
+    and moves_to(due.day_number(), debit, is_banking_day)
+    and every day in first_day..=last_day {
+      is_in_time(day, debit, period, is_banking_day) == (day <= answer.send_by.day_number())
+    }
+}
+
+// Returns the deadline for one due date.
+pub fn deadline(due: Date, period: Period, is_banking_day: readonly fn(Date) -> Bool) -> Deadline
+    fails NoDeadline {
+  claim succeeds == has_deadline(due, period, is_banking_day)
+  claim if succeeds { is_deadline(result, due, period, is_banking_day) }
+
+  // A payer always hears before the money is taken.
+  claim if succeeds { result.send_by < result.debit and result.due <= result.debit }
+
+  debit = banking_days.on_or_after(due.day_number(), is_banking_day) else fail :no_debit_day(due)
+  send_by = banking_days.latest_with_notice(debit, period.banking_days, is_banking_day)
+    else fail :no_send_day(due)
+
+  Deadline {
+    due,
+    debit: Date.from_day_number(debit),
+    send_by: Date.from_day_number(send_by),
+    period,
+  }
+}
+
+// Returns a deadline for each due date, in the same order. The dates needn't be sorted or distinct.
+pub fn deadlines(
+  schedule: [Date],
+  period: Period,
+  is_banking_day: readonly fn(Date) -> Bool,
+) -> List<Deadline> fails NoDeadline {
+  claim succeeds == every due in schedule { has_deadline(due, period, is_banking_day) }
+  claim if succeeds {
+    result.size == schedule.size
+      and every at, due in schedule { is_deadline(result[at], due, period, is_banking_day) }
+  }
+
+  schedule.map(due => deadline(due, period, is_banking_day))
+}

@@ -1,0 +1,66 @@
+import ./calendars { date, is_open_in_england, is_weekday }
+
+test "the standard period is ten banking days, and a longer one is allowed" {
+  expect Period.standard().banking_days == 10
+  expect Period.of(10) == Period.standard()
+  expect Period.of(30).banking_days == 30
+}
+
+test "a period below the standard is refused" {
+  days = each(0..10)
+  expect Period.of(days) fails :shorter_than_standard(days)
+}
+
+test "the send day is the day before the period's first banking day" {
+  answer = deadline(date("2027-01-29"), Period.standard(), is_weekday)
+  expect answer.debit == date("2027-01-29") and answer.send_by == date("2027-01-14")
+}
+
+test "the send day may be a Sunday" {
+  answer = deadline(date("2027-02-01"), Period.standard(), is_weekday)
+  expect answer.send_by == date("2027-01-17")
+}
+
+test "a due date over Easter moves to the Tuesday" {
+  due = date(each("2027-03-26", "2027-03-27", "2027-03-28", "2027-03-29", "2027-03-30"))
+  answer = deadline(due, Period.standard(), is_open_in_england)
+  expect answer.due == due
+  expect answer.debit == date("2027-03-30") and answer.send_by == date("2027-03-11")
+}
+
+test "holidays inside the period bring the send day forward" {
+  due = date("2028-01-04")
+  expect deadline(due, Period.standard(), is_weekday).send_by == date("2027-12-20")
+  expect deadline(due, Period.standard(), is_open_in_england).send_by == date("2027-12-15")
+}
+
+test "a schedule keeps its order and its repeats" {
+  schedule = [date("2027-02-01"), date("2027-01-29"), date("2027-02-01")]
+  answers = deadlines(schedule, Period.standard(), is_weekday)
+  expect answers.map(answer => "{answer.send_by}") == ["2027-01-17", "2027-01-14", "2027-01-17"]
+  expect deadlines([], Period.standard(), is_weekday).is_empty()
+}
+
+test "a schedule fails at its first due date that has no deadline" {
+  early = date("0000-01-05")
+  late = date("9999-12-31")
+  schedule = [date("2027-02-01"), late, early]
+  expect deadlines(schedule, Period.standard(), is_weekday) fails :no_send_day(early)
+  expect deadlines(schedule, Period.standard(), day => day != late) fails :no_debit_day(late)
+}
+
+test "a calendar with no banking days fails, as does a period longer than history" {
+  due = date("2027-02-01")
+  expect deadline(due, Period.standard(), _ => false) fails :no_debit_day(due)
+  expect deadline(due, Period.of(1 << 56), is_weekday) fails :no_send_day(due)
+}
+
+test "failures say what's wrong" {
+  due = date("2027-02-01")
+  expect "{InvalidPeriod.shorter_than_standard(3)}"
+    == "a notice period of 3 is below the standard 10 banking days"
+  expect "{NoDeadline.no_debit_day(due)}"
+    == "the calendar has no banking day on or after 2027-02-01"
+  expect "{NoDeadline.no_send_day(due)}"
+    == "the calendar has too few banking days before 2027-02-01"
+}
