@@ -11,28 +11,35 @@ must not panic
 must terminate
 
 import time { Date }
+import unicode
 import ./banking_days { between, first_day, is_banking, last_day }
 
 // This is fixed here, since a caller who could choose the standard could make any period meet it.
 pub const standard_banking_days = 10
 
-// How many banking days of notice a payer is owed.
-pub type Period { pub readonly banking_days: Size }
-  claim @banking_days >= standard_banking_days
+// The agreement that allows a shortened period.
+pub type Agreement { pub readonly name: Text, pub readonly date: Date }
+  claim not is_blank(@name)
 
-pub type InvalidPeriod = shorter_than_standard(Size)
+// How many banking days of notice a payer is owed. Don't give this a format, such as JSON, or an
+// importer could read in a shortened one without the opt-out.
+pub type Period { pub readonly banking_days: Size, pub readonly agreement: Agreement? = none }
+  claim @banking_days >= standard_banking_days or @agreement is not none
+
+pub type InvalidPeriod = shorter_than_standard(Size) | unnamed_agreement
 
 InvalidPeriod is Shown {
   fn text(self) -> Text {
     match self {
       :shorter_than_standard(days) =>
         "a notice period of {days} is below the standard {standard_banking_days} banking days"
+      :unnamed_agreement => "a shortened notice period needs the name of its agreement"
     }
   }
 }
 
 pub fn Period.standard() -> Period {
-  claim result.banking_days == standard_banking_days
+  claim result.banking_days == standard_banking_days and result.agreement is none
 
   Period { banking_days: standard_banking_days }
 }
@@ -40,18 +47,45 @@ pub fn Period.standard() -> Period {
 // Makes a period that's at least as long as the standard one.
 pub fn Period.of(days: Size) -> Period fails InvalidPeriod {
   claim fails == (days < standard_banking_days)
-  claim if succeeds { result.banking_days == days }
+  claim if succeeds { result.banking_days == days and result.agreement is none }
 
   if days < standard_banking_days { fail :shorter_than_standard(days) }
   Period { banking_days: days }
 }
 
+// Makes a period that may be shorter than the standard one, as the named agreement allows. The
+// agreement stays on every result, even if the period turns out not to be shorter.
+pub restricted fn shortened_period(days: Size, agreement_name: Str, agreement_date: Date) -> Period
+    fails InvalidPeriod {
+  weakens "Payers get less notice than the standard, on your word that the agreement allows it."
+
+  claim fails == is_blank(agreement_name)
+  claim if succeeds {
+    result.banking_days == days
+      and result.agreement is some(agreement)
+      and agreement.name == agreement_name
+      and agreement.date == agreement_date
+  }
+
+  if is_blank(agreement_name) { fail :unnamed_agreement }
+  Period { banking_days: days, agreement: Agreement { name: agreement_name, date: agreement_date } }
+}
+
+// A name that's only spaces or invisible characters wouldn't lead anyone to the agreement.
+fn is_blank(name: Str) -> Bool {
+  claim if name.is_empty() { result }
+
+  name.chars.all(
+    c => c.is_space() or not unicode.is_printable(c) or unicode.is_default_ignorable(c)
+  )
+}
+
 // The last day on which the notice for one due date may go out.
 pub type Deadline {
-  pub readonly due: Date,      // As the caller gave it.
-  pub readonly debit: Date,    // The due date, or the next banking day if it isn't one.
-  pub readonly send_by: Date,  // This needn't be a banking day.
-  pub readonly period: Period,
+  pub readonly due: Date,       // As the caller gave it.
+  pub readonly debit: Date,     // The due date, or the next banking day if it isn't one.
+  pub readonly send_by: Date,   // This needn't be a banking day.
+  pub readonly period: Period,  // If it's shortened, this holds the agreement.
 }
 
 // The calendar has too few banking days, in the years 0 to 9999, to give this due date a deadline.

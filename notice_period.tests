@@ -55,10 +55,37 @@ test "a calendar with no banking days fails, as does a period longer than histor
   expect deadline(due, Period.of(1 << 56), is_weekday) fails :no_send_day(due)
 }
 
+test "a shortened period's agreement is on every deadline" {
+  period = shortened_period(3, "Mandate 4471", date("2026-11-02"))
+  answers = deadlines([date("2027-01-29"), date("2027-01-30")], period, is_weekday)
+  expect answers.map(answer => "{answer.send_by}") == ["2027-01-25", "2027-01-26"]
+  for answer in answers {
+    expect answer.period.agreement == Agreement { name: "Mandate 4471", date: date("2026-11-02") }
+  }
+}
+
+test "an agreement needs a name that someone could see" {
+  blank = each("", " ", "\t\r\n", "\u{a0}\u{3000}", "\u{200b}", "\u{3164}", "\u{0}")
+  expect shortened_period(3, blank, date("2026-11-02")) fails :unnamed_agreement
+}
+
+test "an agreement's name is kept as it's written, for a period of any length" {
+  name = each("7", " Mandate 4471 ", "口座振替契約")
+  expect shortened_period(each(0, 9, 10, 30), name, date("2026-11-02")).agreement?.name == name
+}
+
+test "with a period of zero, the notice still goes out before the debit" {
+  period = shortened_period(0, "Mandate 4471", date("2026-11-02"))
+  expect deadline(date("2027-01-29"), period, is_weekday).send_by == date("2027-01-28")
+  expect deadline(date("2027-01-30"), period, is_weekday).send_by == date("2027-01-31")
+}
+
 test "failures say what's wrong" {
   due = date("2027-02-01")
   expect "{InvalidPeriod.shorter_than_standard(3)}"
     == "a notice period of 3 is below the standard 10 banking days"
+  expect "{InvalidPeriod.unnamed_agreement}"
+    == "a shortened notice period needs the name of its agreement"
   expect "{NoDeadline.no_debit_day(due)}"
     == "the calendar has no banking day on or after 2027-02-01"
   expect "{NoDeadline.no_send_day(due)}"
