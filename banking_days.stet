@@ -15,18 +15,16 @@ pub spec fn between(after: Int, before: Int, is_banking_day: readonly fn(Date) -
   range_list(after + 1, before).count(day => is_banking(day, is_banking_day))
 }
 
-// A count splits at any day inside it.
-proof fn between_splits(
+// A count is the sum of the banking days up to and including `middle`, and those after it.
+pub proof fn between_splits(
   after: Int,
   middle: Int,
   before: Int,
   is_banking_day: readonly fn(Date) -> Bool,
 ) {
-  require after < middle < before
+  require after <= middle < before
   claim between(after, before, is_banking_day)
-    == between(after, middle, is_banking_day)
-      + Int(is_banking(middle, is_banking_day))
-      + between(middle, before, is_banking_day)
+    == between(after, middle + 1, is_banking_day) + between(middle, before, is_banking_day)
 
   range_list_join(after + 1, middle + 1, before)
 }
@@ -73,4 +71,20 @@ pub fn latest_with_notice(
   }
 
   none
+}
+
+// Counts the banking days after `after`, up to and including `last`.
+pub fn count_through(
+  after: DayNumber,
+  last: DayNumber,
+  is_banking_day: readonly fn(Date) -> Bool,
+) -> Size {
+  claim result == between(after, last + 1, is_banking_day)
+
+  var counted = 0
+  for day in after + 1..last + 1 {
+    if is_banking_day(Date.from_day_number(day)) { counted += 1 }
+  }
+
+  counted
 }

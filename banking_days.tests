@@ -24,3 +24,11 @@ test "a search stops at the first and last dates" {
   expect latest_with_notice(first_day + 3, 3, _ => true) is none
   expect latest_with_notice(first_day, 0, _ => true) is none
 }
+
+test "a count leaves out its first day and includes its last" {
+  monday = day("2027-01-11")
+  expect count_through(monday, day("2027-01-18"), is_weekday) == 5
+  expect count_through(monday, monday, is_weekday) == 0
+  expect count_through(monday, day("2027-01-04"), is_weekday) == 0
+  expect count_through(last_day - 2, last_day, _ => true) == 2
+}

@@ -152,6 +152,11 @@ pub fn deadline(due: Date, period: Period, is_banking_day: readonly fn(Date) -> 
   claim succeeds == has_deadline(due, period, is_banking_day)
   claim if succeeds { is_deadline(result, due, period, is_banking_day) }
 
+  claim if succeeds {
+    between(result.send_by.day_number(), result.debit.day_number(), is_banking_day)
+      == period.banking_days
+  }
+
   // A payer always hears before the money is taken.
   claim if succeeds { result.send_by < result.debit and result.due <= result.debit }
 
@@ -180,4 +185,84 @@ pub fn deadlines(
   }
 
   schedule.map(due => deadline(due, period, is_banking_day))
+}
+
+// The day on which the caller means to send the notice for a due date.
+pub data Plan { due: Date, send_on: Date }
+
+pub type CheckedPlan {
+  pub readonly deadline: Deadline,
+  pub readonly send_on: Date,
+
+  // The banking days after the deadline, up to and including `send_on`. It's 0 for a plan that's
+  // in time.
+  pub readonly banking_days_late: Size,
+}
+
+pub fn CheckedPlan.is_late(self) -> Bool { @banking_days_late > 0 }
+
+// Whether `answer` is the right one for this plan.
+pub spec fn is_checked(
+  answer: CheckedPlan,
+  plan: Plan,
+  period: Period,
+  is_banking_day: readonly fn(Date) -> Bool,
+) -> Bool {
+  send_on = plan.send_on.day_number()
+  send_by = answer.deadline.send_by.day_number()
+  debit = answer.deadline.debit.day_number()
+  answer.send_on == plan.send_on
+    and is_deadline(answer.deadline, plan.due, period, is_banking_day)
+    and answer.is_late() == not is_in_time(send_on, debit, period, is_banking_day)
+    and answer.banking_days_late == between(send_by, send_on + 1, is_banking_day)
+}
+
+// Says whether one planned send date is late, and by how much.
+pub fn check_plan(
+  plan: Plan,
+  period: Period,
+  is_banking_day: readonly fn(Date) -> Bool,
+) -> CheckedPlan fails NoDeadline {
+  claim succeeds == has_deadline(plan.due, period, is_banking_day)
+  claim if succeeds { is_checked(result, plan, period, is_banking_day) }
+
+  // A notice that's sent on the day of the debit, or after it, never passes.
+  claim if succeeds and plan.send_on >= result.deadline.debit { result.is_late() }
+
+  // Before then, a plan is late by just as many banking days as the payer would lose.
+  claim if succeeds and result.is_late() and plan.send_on < result.deadline.debit {
+    notice = between(plan.send_on.day_number(), result.deadline.debit.day_number(), is_banking_day)
+    notice + result.banking_days_late == period.banking_days
+  }
+
+  found = deadline(plan.due, period, is_banking_day)
+  banking_days_late = banking_days.count_through(
+    found.send_by.day_number(),
+    plan.send_on.day_number(),
+    is_banking_day,
+  )
+
+  spec send_by = found.send_by.day_number()
+  spec send_on = plan.send_on.day_number()
+  spec debit = found.debit.day_number()
+  proof if send_by <= send_on < debit {
+    banking_days.between_splits(send_by, send_on, debit, is_banking_day)
+  }
+
+  CheckedPlan { deadline: found, send_on: plan.send_on, banking_days_late }
+}
+
+// Checks each plan, and returns them all in the same order, whether or not they're late.
+pub fn check_plans(
+  plans: [Plan],
+  period: Period,
+  is_banking_day: readonly fn(Date) -> Bool,
+) -> List<CheckedPlan> fails NoDeadline {
+  claim succeeds == every plan in plans { has_deadline(plan.due, period, is_banking_day) }
+  claim if succeeds {
+    result.size == plans.size
+      and every at, plan in plans { is_checked(result[at], plan, period, is_banking_day) }
+  }
+
+  plans.map(plan => check_plan(plan, period, is_banking_day))
 }

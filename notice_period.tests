@@ -80,6 +80,45 @@ test "with a period of zero, the notice still goes out before the debit" {
   expect deadline(date("2027-01-30"), period, is_weekday).send_by == date("2027-01-31")
 }
 
+fn plan(due: Str, send_on: Str) -> Plan { Plan { due: date(due), send_on: date(send_on) } }
+
+test "a plan is late by the banking days since its deadline" {
+  (send_on, days_late) = each(
+    ("2026-06-01", 0),
+    ("2027-01-14", 0),  // The deadline, a Thursday.
+    ("2027-01-15", 1),
+    ("2027-01-17", 1),  // The weekend adds nothing.
+    ("2027-01-18", 2),
+    ("2027-01-28", 10),
+    ("2027-01-29", 11),  // The debit.
+    ("2027-02-01", 12),
+  )
+
+  checked = check_plan(plan("2027-01-29", send_on), Period.standard(), is_weekday)
+  expect checked.send_on == date(send_on) and checked.deadline.send_by == date("2027-01-14")
+  expect checked.banking_days_late == days_late and checked.is_late() == (days_late > 0)
+}
+
+test "with a period of zero, a notice on the day of the debit is late" {
+  period = shortened_period(0, "Mandate 4471", date("2026-11-02"))
+  expect not check_plan(plan("2027-01-30", "2027-01-31"), period, is_weekday).is_late()
+  expect check_plan(plan("2027-01-30", "2027-02-01"), period, is_weekday).banking_days_late == 1
+}
+
+test "every plan comes back in order, with the agreement" {
+  period = shortened_period(3, "Mandate 4471", date("2026-11-02"))
+  plans = [plan("2027-03-30", "2027-03-29"), plan("2027-01-29", "2027-01-25")]
+  checked = check_plans(plans, period, is_open_in_england)
+  expect checked.map(one => one.banking_days_late) == [3, 0]
+  expect checked.all(one => one.deadline.period.agreement?.name == "Mandate 4471")
+  expect check_plans([], period, is_weekday).is_empty()
+}
+
+test "a plan whose due date has no deadline fails" {
+  plans = [plan("2027-01-29", "2027-01-04"), plan("0000-01-05", "0000-01-01")]
+  expect check_plans(plans, Period.standard(), is_weekday) fails :no_send_day(date("0000-01-05"))
+}
+
 test "failures say what's wrong" {
   due = date("2027-02-01")
   expect "{InvalidPeriod.shorter_than_standard(3)}"
