@@ -1,0 +1,59 @@
+// Compares the package with a slow model that follows SPEC.md's words, on generated calendars.
+
+import time { Date }
+import ./calendars { date }
+import ./notice_period { Period, Plan }
+
+type Offset = Int where -40 <= it <= 40
+type Days = Int where 0 <= it <= 14
+
+// The offsets from here cover a new year and a leap day.
+fn day_at(offset: Int) -> Date { shifted(date("2028-01-25"), offset) }
+
+fn shifted(day: Date, days: Int) -> Date { day.plus_days(days) else panic("out of dates") }
+
+data Calendar { has_weekends: Bool, holidays: List<Offset> }
+
+fn Calendar.is_open(self, day: Date) -> Bool {
+  not (@has_weekends and day.weekday() > 5) and not @holidays.any(offset => day_at(offset) == day)
+}
+
+fn Calendar.days_between(self, first: Date, last: Date) -> Int {
+  first.through(last).count(day => day != first and day != last and @is_open(day))
+}
+
+fn Calendar.debit_day(self, due: Date) -> Date {
+  var day = due
+  while not @is_open(day) { day = shifted(day, 1) }
+  day
+}
+
+fn Calendar.send_day(self, debit: Date, days: Days) -> Date {
+  var day = shifted(debit, -1)
+  while @days_between(day, debit) < days { day = shifted(day, -1) }
+  day
+}
+
+fn period_of(days: Days) -> Period {
+  if days >= 10 { return Period.of(days) }
+  notice_period.shortened_period(days, "Mandate 4471", date("2026-11-02"))
+}
+
+test "deadlines agree with the model" (calendar: Calendar, days: Days, dues: [Offset; 3]) {
+  schedule = dues.map(day_at)
+  answers = notice_period.deadlines(schedule, period_of(days), day => calendar.is_open(day))
+  expect answers.map(answer => answer.due) == schedule
+  for answer in answers {
+    debit = calendar.debit_day(answer.due)
+    expect answer.debit == debit and answer.send_by == calendar.send_day(debit, days)
+    expect answer.period.agreement?.name == if days < 10 { some("Mandate 4471") } else { none }
+  }
+}
+
+test "lateness agrees with the model" (calendar: Calendar, days: Days, due: Offset, sent: Offset) {
+  plan = Plan { due: day_at(due), send_on: day_at(sent) }
+  checked = notice_period.check_plan(plan, period_of(days), day => calendar.is_open(day))
+  send_by = calendar.send_day(calendar.debit_day(plan.due), days)
+  expect checked.is_late() == (plan.send_on > send_by)
+  expect checked.banking_days_late == calendar.days_between(send_by, shifted(plan.send_on, 1))
+}
