@@ -1,0 +1,54 @@
+#!/bin/sh
+# Adds the package to a new program, to check the ban on shortened periods from an importer's side.
+set -e
+
+package=$PWD
+work=$(mktemp -d)
+trap 'rm -rf "$work"' EXIT
+cd "$work"
+mkdir src
+head -n 1 "$package/package.stet" > package.stet
+stet add "$package" billing/notice_period
+cp package.stet unlimited
+
+# Builds a program whose main has these lines, and which ends by printing the length of `period`.
+build() {
+  cat > src/main.stet <<END
+import json
+import time { Date }
+import billing/notice_period
+
+fn main() {
+  $1
+  Console.print("{period.banking_days}")
+}
+END
+  stet build > log 2>&1
+}
+
+prints() {
+  build "$2" || { cat log; exit 1; }
+  test "$(tmp/main)" = "$1"
+}
+
+refused() {
+  if build "$2"; then echo "this was built: $2"; exit 1; fi
+  grep -q "src/main.stet.*error: $1" log || { cat log; exit 1; }
+}
+
+standard='notice_period.Period.standard()'
+shortened='period = notice_period.shortened_period(3, "Mandate 4471", Date { year: 2026, month: 11, day: 2 })'
+
+prints 3 "$shortened"
+
+for ban in 'billing/notice_period.shortened_period' 'other opt-outs'; do
+  printf 'limits\n  nobody may use %s\n' "$ban" | cat unlimited - > package.stet
+  prints 10 "period = $standard"
+  refused over-limits "$shortened"
+done
+
+# Nor is there a way round the opt-out.
+refused private-field 'period = notice_period.Period { banking_days: 3 }'
+refused private-field "period = notice_period.Period { ..$standard, banking_days: 3 }"
+refused private-field "var period = $standard; period.banking_days = 3"
+refused unmet-trait 'period = json.decode<notice_period.Period>("")'
