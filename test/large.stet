@@ -1,0 +1,33 @@
+// Runs a million due dates, and the longest period and delay that there are dates for.
+
+import notice_period { Period, Plan }
+import time { Date }
+
+fn is_weekday(day: Date) -> Bool { day.weekday() <= 5 }
+
+fn verify(holds: Bool, what: Str) {
+  if not holds { panic("wrong answer for {what}") }
+}
+
+fn main() {
+  schedule = List.filled_by(1_000_000, day => Date.from_day_number(day))
+  deadlines = notice_period.deadlines(schedule, Period.standard(), is_weekday)
+  verify(deadlines.size == schedule.size, "a large schedule")
+
+  // With no holidays, ten banking days are two weeks, and the send day is the day before those.
+  verify(deadlines.all(one => time.days_between(one.send_by, one.debit) == 15), "its deadlines")
+
+  plans = deadlines.map(one => Plan { due: one.due, send_on: one.debit })
+  checked = notice_period.check_plans(plans, Period.standard(), is_weekday)
+  verify(checked.count(one => one.banking_days_late == 11) == plans.size, "its plans")
+
+  first = Date { year: 0, month: 1, day: 1 }
+  last = Date { year: 9999, month: 12, day: 31 }
+  span = time.days_between(first, last)
+  longest =
+    notice_period.check_plan(Plan { due: last, send_on: last }, Period.of(span - 1), _ => true)
+  verify(
+    longest.deadline.send_by == first and longest.banking_days_late == span,
+    "the longest period",
+  )
+}
