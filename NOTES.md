@@ -20,3 +20,9 @@
 5. Every due date gets its own answer, in the schedule's order.
 6. Nobody gets less than the standard period unless the result names the agreement that allows it.
 7. A program that bans the opt-out can't make a shortened period.
+
+## Other rules
+- `shortened_period` accepts a period that isn't shorter than the standard, and keeps its agreement.
+- An agreement's name is kept as it's written, without trimming.
+- A schedule may be empty or unsorted, and may repeat a date. Today's date plays no part, so a
+  deadline may already have passed.

@@ -1,4 +1,92 @@
 # notice_period
 
-Computes the latest day on which a collection notice may go out, counting banking days before each
-due date.
+A Stet package for collectors of recurring payments, who must tell payers before each debit. Give it
+due dates, a notice period in banking days and the payer's calendar. It returns the last day on
+which each notice may go out, and says which planned send dates are late. It needs no grants.
+
+Add it to your program, where DIR is this folder:
+
+    stet add DIR billing/notice_period
+
+```stet
+import time { Date }
+import billing/notice_period { Period, Plan }
+
+// A real lookup also knows the payer's holidays.
+fn is_banking_day(day: Date) -> Bool { day.weekday() <= 5 }
+
+fn main() {
+  due = Date { year: 2027, month: 1, day: 30 }  // A Saturday.
+  for deadline in notice_period.deadlines([due], Period.standard(), is_banking_day) {
+    // Prints "debit on 2027-02-01, send by 2027-01-17".
+    Console.print("debit on {deadline.debit}, send by {deadline.send_by}")
+  }
+
+  plan = Plan { due, send_on: Date { year: 2027, month: 1, day: 19 } }
+  for checked in notice_period.check_plans([plan], Period.standard(), is_banking_day) {
+    // Prints "banking days late: 2".
+    if checked.is_late() { Console.print("banking days late: {checked.banking_days_late}") }
+  }
+}
+```
+
+demo/main.stet is a longer program, with holidays and a shortened period.
+
+| Call | What it gives |
+|-|-|
+| `Period.standard()` | The standard period, 10 banking days. |
+| `Period.of(days)` | A period of 10 banking days or more. It fails for fewer. |
+| `shortened_period(days, name, date)` | A period that an agreement allows. It fails if the name is blank. |
+| `deadlines(schedule, period, is_banking_day)` | For each due date, its `due`, `debit`, `send_by` and `period`. |
+| `check_plans(plans, period, is_banking_day)` | For each plan, its `deadline`, `send_on`, `is_late()` and `banking_days_late`. |
+
+`deadline` and `check_plan` do the same for a single date or plan.
+
+## How days are counted
+- A due date on a non-banking day first moves to the next banking day, the `debit` day.
+- `send_by` is the latest day before the debit that leaves the period's banking days between the
+  two, not counting either. It may be a weekend or a holiday. If you can't send then, send earlier.
+- A plan is late by the banking days after `send_by`, up to and including its own day. The count
+  carries on past the debit.
+- A call fails with `NoDeadline`, naming the first such due date, if the calendar has too few
+  banking days in the years 0 to 9999.
+
+The lookup is taken at its word, so it must know the holidays of every year that you use, and give
+the same answer whenever it's asked about the same date. It's asked about each day that's counted
+or skipped. A million due dates with the standard period take under a second on a simple calendar.
+
+## Shortened periods
+A period below the standard can only come from `shortened_period`, which is marked as an opt-out:
+
+```stet
+period = notice_period.shortened_period(3, "Mandate 4471", Date { year: 2026, month: 11, day: 2 })
+```
+
+Each deadline then has that `name` and `date` in `period.agreement`. The package can't tell whether
+the agreement exists, or what it allows. To ban shortened periods, put this in your package.stet:
+
+    limits
+      nobody may use billing/notice_period.shortened_period
+
+`nobody may use other opt-outs` bans it too.
+
+## What's proved
+These hold for every date and period, and for any lookup that only computes. One that reads a file
+or the clock, or logs, is allowed but isn't covered.
+- The debit day is the first banking day on or after the due date.
+- A notice sent on `send_by` or earlier precedes the debit and gives the whole period. One sent on
+  any later day doesn't.
+- A plan is flagged exactly when it's after `send_by`, with the count described above. If it's
+  before the debit, that's how many banking days of notice the payer would lose.
+- Every due date and plan gets its own answer, in order. A call fails only if some due date has no
+  debit day, or no day that gives enough notice.
+- Every period below the standard has an agreement, with the name and date that were given, and
+  every result carries the period that it was asked for. No agreement has an empty name.
+- The package doesn't panic or loop forever, unless your lookup does.
+
+## What's only tested
+- That names made of spaces or invisible characters are refused.
+- Which failure is given, the date that it names, and its wording.
+- That an importer's ban refuses `shortened_period`, and that a `Period` can't be forged instead.
+
+The tests also compare the answers with a slow model, on generated calendars.
