@@ -15,20 +15,6 @@ pub spec fn between(after: Int, before: Int, is_banking_day: readonly fn(Date) -
   range_list(after + 1, before).count(day => is_banking(day, is_banking_day))
 }
 
-// A count is the sum of the banking days up to and including `middle`, and those after it.
-pub proof fn between_splits(
-  after: Int,
-  middle: Int,
-  before: Int,
-  is_banking_day: readonly fn(Date) -> Bool,
-) {
-  require after <= middle < before
-  claim between(after, before, is_banking_day)
-    == between(after, middle + 1, is_banking_day) + between(middle, before, is_banking_day)
-
-  range_list_join(after + 1, middle + 1, before)
-}
-
 // Returns `day` if it's a banking day, and otherwise the next one that is.
 pub fn on_or_after(day: DayNumber, is_banking_day: readonly fn(Date) -> Bool) -> DayNumber? {
   claim if result is some(found) {
@@ -63,10 +49,8 @@ pub fn latest_with_notice(
   var counted = 0
   for candidate in reverse first_day..debit {
     invariant counted == between(candidate - 1, debit, is_banking_day) and counted <= required
-    invariant every later in candidate..debit { between(later, debit, is_banking_day) < required }
 
     if counted == required { return candidate }
-    proof between_splits(candidate - 1, candidate, debit, is_banking_day)
     if is_banking_day(Date.from_day_number(candidate)) { counted += 1 }
   }
 

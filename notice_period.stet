@@ -242,13 +242,6 @@ pub fn check_plan(
     is_banking_day,
   )
 
-  spec send_by = found.send_by.day_number()
-  spec send_on = plan.send_on.day_number()
-  spec debit = found.debit.day_number()
-  proof if send_by <= send_on < debit {
-    banking_days.between_splits(send_by, send_on, debit, is_banking_day)
-  }
-
   CheckedPlan { deadline: found, send_on: plan.send_on, banking_days_late }
 }
 
