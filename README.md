@@ -79,14 +79,15 @@ or the clock, or logs, is allowed but isn't covered.
 - A plan is flagged exactly when it's after `send_by`, with the count described above. If it's
   before the debit, that's how many banking days of notice the payer would lose.
 - Every due date and plan gets its own answer, in order. A call fails only if some due date has no
-  debit day, or no day that gives enough notice.
+  debit day, or no day that gives enough notice. The failure says which, and names the first such
+  due date as you gave it.
 - Every period below the standard has an agreement, with the name and date that were given, and
   every result carries the period that it was asked for. No agreement has an empty name.
 - The package doesn't panic or loop forever, unless your lookup does.
 
 ## What's only tested
 - That names made of spaces or invisible characters are refused.
-- Which failure is given, the date that it names, and its wording.
+- The wording of each failure.
 - That an importer's ban refuses `shortened_period`, and that a `Period` can't be forged instead.
 
 The tests also compare the answers with a slow model, on generated calendars.

@@ -47,6 +47,7 @@ pub fn Period.standard() -> Period {
 // Makes a period that's at least as long as the standard one.
 pub fn Period.of(days: Size) -> Period fails InvalidPeriod {
   claim fails == (days < standard_banking_days)
+  claim if fails { fails :shorter_than_standard(days) }
   claim if succeeds { result.banking_days == days and result.agreement is none }
 
   if days < standard_banking_days { fail :shorter_than_standard(days) }
@@ -60,6 +61,7 @@ pub restricted fn shortened_period(days: Size, agreement_name: Str, agreement_da
   weakens "Payers get less notice than the standard, on your word that the agreement allows it."
 
   claim fails == is_blank(agreement_name)
+  claim if fails { fails :unnamed_agreement }
   claim if succeeds {
     result.banking_days == days
       and result.agreement is some(agreement)
@@ -129,6 +131,19 @@ pub spec fn has_deadline(
   }
 }
 
+// Whether `problem` says why this due date has no deadline, and names it as the caller gave it.
+pub spec fn is_reason(
+  problem: NoDeadline,
+  due: Date,
+  is_banking_day: readonly fn(Date) -> Bool,
+) -> Bool {
+  has_debit_day = any day in due.day_number()..=last_day { is_banking(day, is_banking_day) }
+  match problem {
+    :no_debit_day(named) => named == due and not has_debit_day
+    :no_send_day(named) => named == due and has_debit_day
+  }
+}
+
 // Whether `answer` is the right one: a notice is in time on each day up to `send_by`, and on no
 // other.
 pub spec fn is_deadline(
@@ -150,6 +165,7 @@ pub spec fn is_deadline(
 pub fn deadline(due: Date, period: Period, is_banking_day: readonly fn(Date) -> Bool) -> Deadline
     fails NoDeadline {
   claim succeeds == has_deadline(due, period, is_banking_day)
+  claim if fails problem { is_reason(problem, due, is_banking_day) }
   claim if succeeds { is_deadline(result, due, period, is_banking_day) }
 
   claim if succeeds {
@@ -182,6 +198,15 @@ pub fn deadlines(
   claim if succeeds {
     result.size == schedule.size
       and every at, due in schedule { is_deadline(result[at], due, period, is_banking_day) }
+  }
+
+  // A failure is about the first due date that has no deadline.
+  claim if fails problem {
+    any at, due in schedule {
+      not has_deadline(due, period, is_banking_day)
+        and is_reason(problem, due, is_banking_day)
+        and every earlier in schedule[..at] { has_deadline(earlier, period, is_banking_day) }
+    }
   }
 
   schedule.map(due => deadline(due, period, is_banking_day))
@@ -224,6 +249,7 @@ pub fn check_plan(
   is_banking_day: readonly fn(Date) -> Bool,
 ) -> CheckedPlan fails NoDeadline {
   claim succeeds == has_deadline(plan.due, period, is_banking_day)
+  claim if fails problem { is_reason(problem, plan.due, is_banking_day) }
   claim if succeeds { is_checked(result, plan, period, is_banking_day) }
 
   // A notice that's sent on the day of the debit, or after it, never passes.
@@ -255,6 +281,15 @@ pub fn check_plans(
   claim if succeeds {
     result.size == plans.size
       and every at, plan in plans { is_checked(result[at], plan, period, is_banking_day) }
+  }
+
+  // A failure is about the first plan that has no deadline.
+  claim if fails problem {
+    any at, plan in plans {
+      not has_deadline(plan.due, period, is_banking_day)
+        and is_reason(problem, plan.due, is_banking_day)
+        and every earlier in plans[..at] { has_deadline(earlier.due, period, is_banking_day) }
+    }
   }
 
   plans.map(plan => check_plan(plan, period, is_banking_day))

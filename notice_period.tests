@@ -119,6 +119,25 @@ test "a plan whose due date has no deadline fails" {
   expect check_plans(plans, Period.standard(), is_weekday) fails :no_send_day(date("0000-01-05"))
 }
 
+test "a failure names the due date that was given, and not the day that it moved to" {
+  saturday = date("0000-01-08")
+  expect not is_weekday(saturday)
+  period = Period.standard()
+  late_plan = Plan { due: saturday, send_on: date("0000-01-20") }
+  expect deadline(saturday, period, is_weekday) fails :no_send_day(saturday)
+  expect deadlines([saturday], period, is_weekday) fails :no_send_day(saturday)
+  expect check_plan(late_plan, period, is_weekday) fails :no_send_day(saturday)
+  expect check_plans([late_plan], period, is_weekday) fails :no_send_day(saturday)
+}
+
+test "a list of plans fails at its first due date that has no deadline" {
+  early = date("0000-01-05")
+  late = date("9999-12-31")
+  plans = [date("2027-02-01"), late, early].map(due => Plan { due, send_on: date("2027-01-04") })
+  expect check_plans(plans, Period.standard(), is_weekday) fails :no_send_day(early)
+  expect check_plans(plans, Period.standard(), day => day != late) fails :no_debit_day(late)
+}
+
 test "failures say what's wrong" {
   due = date("2027-02-01")
   expect "{InvalidPeriod.shorter_than_standard(3)}"
