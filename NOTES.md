@@ -20,6 +20,7 @@
 5. Every due date gets its own answer, in the schedule's order.
 6. Nobody gets less than the standard period unless the result names the agreement that allows it.
 7. A program that bans the opt-out can't make a shortened period.
+8. An importer can read every part of a result, and can't change any, including its agreement.
 
 ## Other rules
 - `shortened_period` accepts a period that isn't shorter than the standard, and keeps its agreement.

@@ -89,5 +89,6 @@ or the clock, or logs, is allowed but isn't covered.
 - That names made of spaces or invisible characters are refused.
 - The wording of each failure.
 - That an importer's ban refuses `shortened_period`, and that a `Period` can't be forged instead.
+- That an importer can't change any field of a result, and so can't take its agreement off.
 
 The tests also compare the answers with a slow model, on generated calendars.

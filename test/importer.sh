@@ -1,5 +1,5 @@
 #!/bin/sh
-# Adds the package to a new program, to check the ban on shortened periods from an importer's side.
+# Adds the package to a new program, to check what an importer can and can't do.
 set -e
 
 package=$PWD
@@ -37,9 +37,25 @@ refused() {
 }
 
 standard='notice_period.Period.standard()'
-shortened='period = notice_period.shortened_period(3, "Mandate 4471", Date { year: 2026, month: 11, day: 2 })'
+date='Date { year: 2026, month: 11, day: 2 }'
+shortened="period = notice_period.shortened_period(3, \"Mandate 4471\", $date)"
 
 prints 3 "$shortened"
+
+# Every field of a result can be read, and none can be changed, even in a copy.
+results="$shortened
+  plan = notice_period.Plan { due: $date, send_on: $date }
+  checked = notice_period.check_plan(plan, period, _ => true)
+  deadline = checked.deadline
+  agreement = deadline.period.agreement else panic(\"no agreement\")"
+fields='agreement.name agreement.date period.banking_days period.agreement
+  deadline.due deadline.debit deadline.send_by deadline.period
+  checked.deadline checked.send_on checked.banking_days_late'
+
+prints 3 "$results$(printf '; _ = %s' $fields)"
+for field in $fields; do
+  refused private-field "$results; var changed = copy ${field%.*}; changed.${field#*.} = $field"
+done
 
 for ban in 'billing/notice_period.shortened_period' 'other opt-outs'; do
   printf 'limits\n  nobody may use %s\n' "$ban" | cat unlimited - > package.stet
