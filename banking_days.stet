@@ -6,6 +6,9 @@ import time { Date, DayNumber }
 pub const first_day = -719_528  // 0000-01-01
 pub const last_day = 2_932_896  // 9999-12-31
 
+// The searches and their claims both stop at these, so they mustn't leave any date out.
+claim every date: Date { first_day <= date.day_number() <= last_day }
+
 pub spec fn is_banking(day: Int, is_banking_day: readonly fn(Date) -> Bool) -> Bool {
   is_banking_day(time.date_of_epoch_day(day))
 }

@@ -89,6 +89,9 @@ pub type Deadline {
   pub readonly send_by: Date,   // This needn't be a banking day.
   pub readonly period: Period,  // If it's shortened, this holds the agreement.
 }
+  // Whatever makes a Deadline, the money is never taken early, and the period fits before it.
+  claim @due <= @debit
+  claim @debit.day_number() - @send_by.day_number() > @period.banking_days
 
 // The calendar has too few banking days, in the years 0 to 9999, to give this due date a deadline.
 pub type NoDeadline = no_debit_day(Date) | no_send_day(Date)
@@ -223,6 +226,8 @@ pub type CheckedPlan {
   // in time.
   pub readonly banking_days_late: Size,
 }
+  // Whatever makes a CheckedPlan, it isn't late by more days than have passed since its deadline.
+  claim @banking_days_late <= max(0, @send_on.day_number() - @deadline.send_by.day_number())
 
 pub fn CheckedPlan.is_late(self) -> Bool { @banking_days_late > 0 }
 
