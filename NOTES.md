@@ -19,7 +19,8 @@
 4. A planned date is flagged exactly when it's too late, with the number of banking days it's late by.
 5. Every due date gets its own answer, in the schedule's order.
 6. Nobody gets less than the standard period unless the result names the agreement that allows it.
-7. A program that bans the opt-out can't make a shortened period.
+7. A program that bans the opt-out can't make a shortened period, or get a send day for one. Nor can
+   a package that wasn't granted the opt-out.
 8. An importer can read every part of a result, and can't change any, including its agreement.
 
 ## Other rules

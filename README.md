@@ -68,7 +68,8 @@ the agreement exists, or what it allows. To ban shortened periods, put this in y
     limits
       nobody may use billing/notice_period.shortened_period
 
-`nobody may use other opt-outs` bans it too.
+`nobody may use other opt-outs` bans it too. Even with no ban, another package can only call it if
+you grant that.
 
 ## What's proved
 These hold for every date and period, and for any lookup that only computes. One that reads a file
@@ -88,7 +89,8 @@ or the clock, or logs, is allowed but isn't covered.
 ## What's only tested
 - That names made of spaces or invisible characters are refused.
 - The wording of each failure.
-- That an importer's ban refuses `shortened_period`, and that a `Period` can't be forged instead.
+- That an importer's ban refuses `shortened_period`, and that another package needs a grant for it.
+- That an importer can't forge a `Period`, or call the private module that counts without one.
 - That an importer can't change any field of a result, and so can't take its agreement off.
 
 The tests also compare the answers with a slow model, on generated calendars.

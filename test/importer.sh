@@ -12,11 +12,13 @@ stet add "$package" billing/notice_period
 cp package.stet unlimited
 
 # Builds a program whose main has these lines, and which ends by printing the length of `period`.
+# A second argument is another module for it to import.
 build() {
   cat > src/main.stet <<END
 import json
 import time { Date }
 import billing/notice_period
+${2:+import $2}
 
 fn main() {
   $1
@@ -27,12 +29,12 @@ END
 }
 
 prints() {
-  build "$2" || { cat log; exit 1; }
+  build "$2" "$3" || { cat log; exit 1; }
   test "$(tmp/main)" = "$1"
 }
 
 refused() {
-  if build "$2"; then echo "this was built: $2"; exit 1; fi
+  if build "$2" "$3"; then echo "this was built: $2"; exit 1; fi
   grep -q "src/main.stet.*error: $1" log || { cat log; exit 1; }
 }
 
@@ -68,3 +70,29 @@ refused private-field 'period = notice_period.Period { banking_days: 3 }'
 refused private-field "period = notice_period.Period { ..$standard, banking_days: 3 }"
 refused private-field "var period = $standard; period.banking_days = 3"
 refused unmet-trait 'period = json.decode<notice_period.Period>("")'
+refused not-listed "period = $standard; _ = banking_days.latest_with_notice(0, 3, _ => true)" \
+  billing/notice_period/banking_days
+
+# Even with no ban, another package can only use the opt-out if the program grants it.
+mkdir hurry
+(
+  cd hurry
+  head -n 1 ../package.stet > package.stet
+  stet add "$package" billing/notice_period
+  cat > hurry.stet <<END
+pub module
+
+import time { Date }
+import billing/notice_period
+
+pub fn short() -> notice_period.Period fails notice_period.InvalidPeriod {
+  $shortened
+  period
+}
+END
+)
+cp unlimited package.stet
+stet add ./hurry other/hurry
+refused package-not-granted 'period = hurry.short()' other/hurry
+echo '  may use notice_period.shortened_period' >> package.stet
+prints 3 'period = hurry.short()' other/hurry
