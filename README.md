@@ -91,6 +91,8 @@ or the clock, or logs, is allowed but isn't covered.
 - The wording of each failure.
 - That an importer's ban refuses `shortened_period`, and that another package needs a grant for it.
 - That an importer can't forge a `Period`, or call the private module that counts without one.
+- That nothing else is public. A new call, constant, format or module fails test/interface.sh until
+  it's listed there.
 - That an importer can't change any field of a result, and so can't take its agreement off.
 
 The tests also compare the answers with a slow model, on generated calendars.
