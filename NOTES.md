@@ -22,6 +22,7 @@
 7. A program that bans the opt-out can't make a shortened period, or get a send day for one. Nor can
    a package that wasn't granted the opt-out.
 8. An importer can read every part of a result, and can't change any, including its agreement.
+9. No input makes the package panic or loop forever, unless the caller's lookup does.
 
 ## Other rules
 - `shortened_period` accepts a period that isn't shorter than the standard, and keeps its agreement.

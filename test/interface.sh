@@ -1,13 +1,19 @@
 #!/bin/sh
-# Lists all that an importer can reach. The ban only covers `shortened_period`, so a new call,
-# constant or format could give a short period or send day without it, and no other test would know.
-# Before you add to these lists, make sure that the new name can't, and give it its claims.
+# Checks what the package offers and promises to importers, where no proof would notice a change.
 set -e
 
 expect() {
   test "$1" = "$2" || { printf 'expected:\n%s\nbut found:\n%s\n' "$2" "$1"; exit 1; }
 }
 
+# These lines have `stet prove` rule out panics, endless loops and claims that are only tested. It
+# would still pass without them, but README.md would no longer be true.
+expect "$(grep '^must ' notice_period.stet)" 'must be proved
+must not panic
+must terminate'
+
+# The ban only covers `shortened_period`, so a new module, call, constant or format could give a
+# short period or send day without it. Before you list one below, make sure that it can't.
 expect "$(grep -l '^pub module' *.stet)" notice_period.stet
 
 # Each line is cut off after its name.
