@@ -77,9 +77,20 @@ pub restricted fn shortened_period(days: Size, agreement_name: Str, agreement_da
 fn is_blank(name: Str) -> Bool {
   claim if name.is_empty() { result }
 
-  name.chars.all(
-    c => c.is_space() or not unicode.is_printable(c) or unicode.is_default_ignorable(c)
-  )
+  name.chars.all(is_invisible)
+}
+
+fn is_invisible(c: Char) -> Bool {
+  c.is_space()
+    or not unicode.is_printable(c)
+    or unicode.is_default_ignorable(c)
+    or is_printed_as_blank(c)
+}
+
+// Unicode counts these as printable, but they leave no mark. They're the empty Braille cell, two
+// Egyptian blanks, the Khitan filler and the musical null notehead.
+fn is_printed_as_blank(c: Char) -> Bool {
+  c is '\u{2800}' | '\u{13441}' | '\u{13442}' | '\u{16fe4}' | '\u{1d159}'
 }
 
 // The last day on which the notice for one due date may go out.

@@ -69,6 +69,24 @@ test "an agreement needs a name that someone could see" {
   expect shortened_period(3, blank, date("2026-11-02")) fails :unnamed_agreement
 }
 
+test "a character that's printed as a blank isn't a name" {
+  blank = each(
+    "\u{2800}",
+    "\u{13441}",
+    "\u{13442}",
+    "\u{16fe4}",
+    "\u{1d159}",
+    " \u{2800}\u{200b}\u{2800}",
+  )
+  expect shortened_period(3, blank, date("2026-11-02")) fails :unnamed_agreement
+}
+
+test "one visible character makes a name, in any script" {
+  visible = each("-", "é", "Ж", "ع", "א", "क", "ก", "契", "계", "\u{2801}", "\u{20000}")
+  name = "\u{200b} {visible}\n"
+  expect shortened_period(3, name, date("2026-11-02")).agreement?.name == name
+}
+
 test "an agreement's name is kept as it's written, for a period of any length" {
   name = each("7", " Mandate 4471 ", "口座振替契約")
   expect shortened_period(each(0, 9, 10, 30), name, date("2026-11-02")).agreement?.name == name
