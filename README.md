@@ -83,11 +83,14 @@ or the clock, or logs, is allowed but isn't covered.
   debit day, or no day that gives enough notice. The failure says which, and names the first such
   due date as you gave it.
 - Every period below the standard has an agreement, with the name and date that were given, and
-  every result carries the period that it was asked for. No agreement has an empty name.
+  every result carries the period that it was asked for.
+- No agreement has a name that's empty, or that's only spaces and characters which Unicode marks as
+  ignorable. A name with an ASCII letter, digit or symbol in it is always accepted.
 - The package doesn't panic or loop forever, unless your lookup does.
 
 ## What's only tested
-- That names made of spaces or invisible characters are refused.
+- That other invisible names are refused, such as a control character or an empty Braille cell, and
+  that names in other scripts are accepted.
 - The wording of each failure.
 - That an importer's ban refuses `shortened_period`, and that another package needs a grant for it.
 - That an importer can't forge a `Period`, or call the private module that counts without one.

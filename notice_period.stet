@@ -76,6 +76,10 @@ pub restricted fn shortened_period(days: Size, agreement_name: Str, agreement_da
 // A name that's only spaces or invisible characters wouldn't lead anyone to the agreement.
 fn is_blank(name: Str) -> Bool {
   claim if name.is_empty() { result }
+  claim if name.chars.all(c => c.is_space() or unicode.is_default_ignorable(c)) { result }
+
+  // Without this, the other claims would hold if every name were refused.
+  claim if name.chars.any(c => c is '!'..='~') { not result }
 
   name.chars.all(is_invisible)
 }
