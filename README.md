@@ -97,5 +97,6 @@ or the clock, or logs, is allowed but isn't covered.
 - That nothing else is public. A new call, constant, format or module fails test/interface.sh until
   it's listed there.
 - That an importer can't change any field of a result, and so can't take its agreement off.
+- That a lookup can't change its caller's variables, and that one which logs gets the same answers.
 
 The tests also compare the answers with a slow model, on generated calendars.

@@ -1,3 +1,4 @@
+import system { FakeLog }
 import ./calendars { date, is_open_in_england, is_weekday }
 
 test "the standard period is ten banking days, and a longer one is allowed" {
@@ -121,6 +122,18 @@ test "with a period of zero, a notice on the day of the debit is late" {
   period = shortened_period(0, "Mandate 4471", date("2026-11-02"))
   expect not check_plan(plan("2027-01-30", "2027-01-31"), period, is_weekday).is_late()
   expect check_plan(plan("2027-01-30", "2027-02-01"), period, is_weekday).banking_days_late == 1
+}
+
+// The proofs leave out a lookup that uses a port.
+test "a lookup that logs gets the same answers" with Log = FakeLog.new() {
+  plans = [plan("2027-03-26", "2027-03-15")]
+  logged = check_plans(plans, Period.standard(), day => {
+    Log.line("asked about {day}")
+    is_open_in_england(day)
+  })
+
+  expect logged == check_plans(plans, Period.standard(), is_open_in_england)
+  expect logged[0].deadline.send_by == date("2027-03-11") and logged[0].banking_days_late == 2
 }
 
 test "every plan comes back in order, with the agreement" {

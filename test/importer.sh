@@ -59,6 +59,12 @@ for field in $fields; do
   refused private-field "$results; var changed = copy ${field%.*}; changed.${field#*.} = $field"
 done
 
+# A lookup can't change anything.
+for call in "deadline($date" "deadlines([$date]" 'check_plan(plan' 'check_plans([plan]'; do
+  refused capture-edited "$results; var asked = 0
+  _ = notice_period.$call, period, _ => { asked += 1; true })"
+done
+
 for ban in 'billing/notice_period.shortened_period' 'other opt-outs'; do
   printf 'limits\n  nobody may use %s\n' "$ban" | cat unlimited - > package.stet
   prints 10 "period = $standard"
