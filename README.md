@@ -73,7 +73,8 @@ you grant that.
 
 ## What's proved
 These hold for every date and period, and for any lookup that only computes. One that reads a file
-or the clock, or logs, is allowed but isn't covered.
+or the clock, or logs, is allowed but isn't covered. "Banking day" means whatever your lookup says,
+and the proofs rely on Stet's own dates and Unicode tables.
 - The debit day is the first banking day on or after the due date.
 - A notice sent on `send_by` or earlier precedes the debit and gives the whole period. One sent on
   any later day doesn't.
@@ -86,9 +87,11 @@ or the clock, or logs, is allowed but isn't covered.
   every result carries the period that it was asked for.
 - No agreement has a name that's empty, or that's only spaces and characters which Unicode marks as
   ignorable. A name with an ASCII letter, digit or symbol in it is always accepted.
-- The package doesn't panic or loop forever, unless your lookup does.
+- The package doesn't panic or loop forever, unless your lookup does or memory runs out. This rests
+  on the `must` lines in notice_period.stet, and a test fails if one is removed.
 
 ## What's only tested
+- That the standard period is 10 banking days. The proofs would hold for another number.
 - That other invisible names are refused, such as a control character or an empty Braille cell, and
   that names in other scripts are accepted.
 - The wording of each failure.
@@ -99,4 +102,5 @@ or the clock, or logs, is allowed but isn't covered.
 - That an importer can't change any field of a result, and so can't take its agreement off.
 - That a lookup can't change its caller's variables, and that one which logs gets the same answers.
 
-The tests also compare the answers with a slow model, on generated calendars.
+The tests also compare the answers with a slow model, on generated calendars. The checks from an
+importer's side are scripts, which `stet test --scripts` runs.
