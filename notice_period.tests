@@ -136,6 +136,26 @@ test "a lookup that logs gets the same answers" with Log = FakeLog.new() {
   expect logged[0].deadline.send_by == date("2027-03-11") and logged[0].banking_days_late == 2
 }
 
+// A calendar that's kept outside the program, as in a file, so it can change during a call.
+port StoredCalendar {
+  is_open(day: Date) readonly -> Bool
+}
+
+type AllClosed {}
+
+AllClosed is StoredCalendar {
+  fn is_open(self, _day: Date) -> Bool { false }
+}
+
+test "a late plan is flagged, even if the calendar is lost" with StoredCalendar = AllClosed {} {
+  // It lasts just long enough to give the debit day and the ten days before it.
+  for _ in 0..11 { StoredCalendar.is_open.answer_next(true) }
+
+  checked = check_plan(plan("2027-01-29", "2027-01-29"), Period.standard(), StoredCalendar.is_open)
+  expect checked.deadline.send_by == date("2027-01-18")
+  expect checked.is_late()
+}
+
 test "every plan comes back in order, with the agreement" {
   period = shortened_period(3, "Mandate 4471", date("2026-11-02"))
   plans = [plan("2027-03-30", "2027-03-29"), plan("2027-01-29", "2027-01-25")]
