@@ -57,3 +57,15 @@ test "lateness agrees with the model" (calendar: Calendar, days: Days, due: Offs
   expect checked.is_late() == (plan.send_on > send_by)
   expect checked.banking_days_late == calendar.days_between(send_by, shifted(plan.send_on, 1))
 }
+
+// No model or proof covers a lookup that changes its answers, but a result must still agree with
+// itself.
+test "a plan is judged by its own deadline" (days: Days, due: Offset, sent: Offset) {
+  plan = Plan { due: day_at(due), send_on: day_at(sent) }
+  checked = notice_period.check_plan(plan, period_of(days), _ => Random.below(4) == 0)
+  send_by = checked.deadline.send_by
+  expect plan.due <= checked.deadline.debit
+  expect time.days_between(send_by, checked.deadline.debit) > days
+  expect checked.is_late() == (plan.send_on > send_by)
+  expect checked.banking_days_late <= max(0, time.days_between(send_by, plan.send_on))
+}
