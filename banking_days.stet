@@ -44,6 +44,7 @@ pub fn latest_with_notice(
   claim if result is some(found) {
     found < debit
       and between(found, debit, is_banking_day) == required
+      and (found + 1 == debit or is_banking(found + 1, is_banking_day))
       and every later in found + 1..debit { between(later, debit, is_banking_day) < required }
   } else {
     every day in first_day..debit { between(day, debit, is_banking_day) < required }
@@ -52,6 +53,7 @@ pub fn latest_with_notice(
   var counted = 0
   for candidate in reverse first_day..debit {
     invariant counted == between(candidate - 1, debit, is_banking_day) and counted <= required
+    invariant counted < required or candidate == debit or is_banking(candidate, is_banking_day)
 
     if counted == required { return candidate }
     if is_banking_day(Date.from_day_number(candidate)) { counted += 1 }
@@ -67,6 +69,7 @@ pub fn count_through(
   is_banking_day: readonly fn(Date) -> Bool,
 ) -> Size {
   claim result == between(after, last + 1, is_banking_day)
+  claim result <= max(0, last - after)
 
   var counted = 0
   for day in after + 1..last + 1 {

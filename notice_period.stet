@@ -191,6 +191,9 @@ pub fn deadline(due: Date, period: Period, is_banking_day: readonly fn(Date) -> 
       == period.banking_days
   }
 
+  // The day after the deadline is the first of the period, or the debit if the period is zero.
+  claim if succeeds { is_banking(result.send_by.day_number() + 1, is_banking_day) }
+
   // A payer always hears before the money is taken.
   claim if succeeds { result.send_by < result.debit and result.due <= result.debit }
 
@@ -282,11 +285,18 @@ pub fn check_plan(
   }
 
   found = deadline(plan.due, period, is_banking_day)
-  banking_days_late = banking_days.count_through(
-    found.send_by.day_number(),
-    plan.send_on.day_number(),
-    is_banking_day,
-  )
+  send_by = found.send_by.day_number()
+  send_on = plan.send_on.day_number()
+
+  // The day after the deadline was just found to be a banking day. It isn't asked about again, so
+  // that a lookup which has changed since then can't let a late plan pass.
+  banking_days_late = if send_on <= send_by {
+    0
+  } else {
+    prove between(send_by, send_on + 1, is_banking_day)
+      == 1 + between(send_by + 1, send_on + 1, is_banking_day)
+    1 + banking_days.count_through(send_by + 1, send_on, is_banking_day)
+  }
 
   CheckedPlan { deadline: found, send_on: plan.send_on, banking_days_late }
 }
