@@ -12,6 +12,12 @@ test "a period below the standard is refused" {
   expect Period.of(days) fails :shorter_than_standard(days)
 }
 
+test "a period that's negative or too large to count is refused" {
+  days = each(-1, Int.min_value(), (1 << 56) + 1, Int.max_value())
+  expect Period.of(days) fails _
+  expect shortened_period(days, "Mandate 4471", date("2026-11-02")) fails _
+}
+
 test "the send day is the day before the period's first banking day" {
   answer = deadline(date("2027-01-29"), Period.standard(), is_weekday)
   expect answer.debit == date("2027-01-29") and answer.send_by == date("2027-01-14")
