@@ -18,6 +18,14 @@ test "a period that's negative or too large to count is refused" {
   expect shortened_period(days, "Mandate 4471", date("2026-11-02")) fails _
 }
 
+test "any number of days gives that period, or a failure that can be caught" (days: Int) {
+  is_count = 0 <= days <= 1 << 56
+  plain = some(Period.of(days).banking_days) catch _ { none }
+  agreed = some(shortened_period(days, "7", date("2026-11-02")).banking_days) catch _ { none }
+  expect plain == if is_count and days >= 10 { some(days) } else { none }
+  expect agreed == if is_count { some(days) } else { none }
+}
+
 test "the send day is the day before the period's first banking day" {
   answer = deadline(date("2027-01-29"), Period.standard(), is_weekday)
   expect answer.debit == date("2027-01-29") and answer.send_by == date("2027-01-14")
