@@ -36,7 +36,7 @@ demo/main.stet is a longer program, with holidays and a shortened period.
 |-|-|
 | `Period.standard()` | The standard period, 10 banking days. |
 | `Period.of(days)` | A period of 10 banking days or more. It fails for fewer. |
-| `shortened_period(days, name, date)` | A period that an agreement allows. It fails if the name is blank. |
+| `shortened_period(days, name, date)` | A period that an agreement allows. It fails if `days` is negative or the name is blank. |
 | `deadlines(schedule, period, is_banking_day)` | For each due date, its `due`, `debit`, `send_by` and `period`. |
 | `check_plans(plans, period, is_banking_day)` | For each plan, its `deadline`, `send_on`, `is_late()` and `banking_days_late`. |
 

@@ -26,11 +26,12 @@ pub type Agreement { pub readonly name: Text, pub readonly date: Date }
 pub type Period { pub readonly banking_days: Size, pub readonly agreement: Agreement? = none }
   claim @banking_days >= standard_banking_days or @agreement is not none
 
-pub type InvalidPeriod = shorter_than_standard(Size) | unnamed_agreement
+pub type InvalidPeriod = out_of_range(Int) | shorter_than_standard(Size) | unnamed_agreement
 
 InvalidPeriod is Shown {
   fn text(self) -> Text {
     match self {
+      :out_of_range(days) => "a notice period can't be {days} banking days"
       :shorter_than_standard(days) =>
         "a notice period of {days} is below the standard {standard_banking_days} banking days"
       :unnamed_agreement => "a shortened notice period needs the name of its agreement"
@@ -45,23 +46,28 @@ pub fn Period.standard() -> Period {
 }
 
 // Makes a period that's at least as long as the standard one.
-pub fn Period.of(days: Size) -> Period fails InvalidPeriod {
-  claim fails == (days < standard_banking_days)
-  claim if fails { fails :shorter_than_standard(days) }
+pub fn Period.of(days: Int) -> Period fails InvalidPeriod {
+  claim succeeds == (standard_banking_days <= days <= 1 << 56)
+  claim if not 0 <= days <= 1 << 56 { fails :out_of_range(days) }
+  claim if 0 <= days < standard_banking_days { fails :shorter_than_standard(days) }
   claim if succeeds { result.banking_days == days and result.agreement is none }
 
-  if days < standard_banking_days { fail :shorter_than_standard(days) }
-  Period { banking_days: days }
+  count = Size.of(days) else fail :out_of_range(days)
+  if count < standard_banking_days { fail :shorter_than_standard(count) }
+  Period { banking_days: count }
 }
 
 // Makes a period that may be shorter than the standard one, as the named agreement allows. The
 // agreement stays on every result, even if the period turns out not to be shorter.
-pub restricted fn shortened_period(days: Size, agreement_name: Str, agreement_date: Date) -> Period
+pub restricted fn shortened_period(days: Int, agreement_name: Str, agreement_date: Date) -> Period
     fails InvalidPeriod {
   weakens "Payers get less notice than the standard, on your word that the agreement allows it."
 
-  claim fails == is_blank(agreement_name)
-  claim if fails { fails :unnamed_agreement }
+  claim succeeds == (0 <= days <= 1 << 56 and not is_blank(agreement_name))
+  claim if fails {
+    if 0 <= days <= 1 << 56 { fails :unnamed_agreement } else { fails :out_of_range(days) }
+  }
+
   claim if succeeds {
     result.banking_days == days
       and result.agreement is some(agreement)
@@ -69,8 +75,12 @@ pub restricted fn shortened_period(days: Size, agreement_name: Str, agreement_da
       and agreement.date == agreement_date
   }
 
+  count = Size.of(days) else fail :out_of_range(days)
   if is_blank(agreement_name) { fail :unnamed_agreement }
-  Period { banking_days: days, agreement: Agreement { name: agreement_name, date: agreement_date } }
+  Period {
+    banking_days: count,
+    agreement: Agreement { name: agreement_name, date: agreement_date },
+  }
 }
 
 // A name that's only spaces or invisible characters wouldn't lead anyone to the agreement.

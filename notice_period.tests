@@ -14,8 +14,8 @@ test "a period below the standard is refused" {
 
 test "a period that's negative or too large to count is refused" {
   days = each(-1, Int.min_value(), (1 << 56) + 1, Int.max_value())
-  expect Period.of(days) fails _
-  expect shortened_period(days, "Mandate 4471", date("2026-11-02")) fails _
+  expect Period.of(days) fails :out_of_range(days)
+  expect shortened_period(days, "Mandate 4471", date("2026-11-02")) fails :out_of_range(days)
 }
 
 test "any number of days gives that period, or a failure that can be caught" (days: Int) {
@@ -205,6 +205,7 @@ test "a list of plans fails at its first due date that has no deadline" {
 
 test "failures say what's wrong" {
   due = date("2027-02-01")
+  expect "{InvalidPeriod.out_of_range(-1)}" == "a notice period can't be -1 banking days"
   expect "{InvalidPeriod.shorter_than_standard(3)}"
     == "a notice period of 3 is below the standard 10 banking days"
   expect "{InvalidPeriod.unnamed_agreement}"
