@@ -91,6 +91,9 @@ test "a character that's printed as a blank isn't a name" {
     "\u{13442}",
     "\u{16fe4}",
     "\u{1d159}",
+    "\u{2d7f}",   // The Tifinagh joiner.
+    "\u{1107f}",  // The Brahmi joiner.
+    "\u{fffc}",   // What a pasted picture or attachment leaves in plain text.
     " \u{2800}\u{200b}\u{2800}",
   )
   expect shortened_period(3, blank, date("2026-11-02")) fails :unnamed_agreement
