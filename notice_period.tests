@@ -1,4 +1,5 @@
 import system { FakeLog }
+import unicode
 import ./calendars { date, is_open_in_england, is_weekday }
 
 test "the standard period is ten banking days, and a longer one is allowed" {
@@ -103,6 +104,26 @@ test "one visible character makes a name, in any script" {
   visible = each("-", "é", "Ж", "ع", "א", "क", "ก", "契", "계", "\u{2801}", "\u{20000}")
   name = "\u{200b} {visible}\n"
   expect shortened_period(3, name, date("2026-11-02")).agreement?.name == name
+}
+
+fn is_name(c: Char) -> Bool {
+  _ = shortened_period(3, "{c}", Date { year: 2026, month: 11, day: 2 }) catch _ { return false }
+  true
+}
+
+fn all_chars() -> List<Char> {
+  List.filled_by(0x110000, code => u32(code)).filter_map(code => Char.of(code))
+}
+
+test "no character that's unprintable, or takes up no room, is a name" {
+  unseen = all_chars().filter(c => not unicode.is_printable(c) or unicode.char_width(c) == 0)
+  expect unseen.first_where(is_name) is none
+}
+
+test "every letter or digit that shows is a name, apart from two blank hieroglyphs" {
+  shown = all_chars().filter(c => unicode.char_width(c) > 0 and not unicode.is_default_ignorable(c))
+  refused = shown.filter(c => (unicode.is_letter(c) or unicode.is_digit(c)) and not is_name(c))
+  expect refused == ['\u{13441}', '\u{13442}']
 }
 
 test "an agreement's name is kept as it's written, for a period of any length" {
