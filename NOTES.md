@@ -27,6 +27,7 @@
 ## Other rules
 - `shortened_period` accepts a period that isn't shorter than the standard, and keeps its agreement.
 - A number of days that's negative, or above 2^56, fails with `out_of_range`.
-- An agreement's name is kept as it's written, without trimming.
+- An agreement's name is kept as it's written, without trimming. It's blank if it has only spaces,
+  invisible characters, or accents and joiners with no letter to go on.
 - A schedule may be empty or unsorted, and may repeat a date. Today's date plays no part, so a
   deadline may already have passed.

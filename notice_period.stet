@@ -98,13 +98,14 @@ fn is_invisible(c: Char) -> Bool {
   c.is_space()
     or not unicode.is_printable(c)
     or unicode.is_default_ignorable(c)
+    or unicode.char_width(c) == 0
     or is_printed_as_blank(c)
 }
 
-// Unicode counts these as printable, but they leave no mark. They're the empty Braille cell, two
-// Egyptian blanks, the Khitan filler and the musical null notehead.
+// Unicode gives these a width, but they needn't leave a mark. They're the empty Braille cell, the
+// placeholder for a pasted object, two Egyptian blanks and the musical null notehead.
 fn is_printed_as_blank(c: Char) -> Bool {
-  c is '\u{2800}' | '\u{13441}' | '\u{13442}' | '\u{16fe4}' | '\u{1d159}'
+  c is '\u{2800}' | '\u{fffc}' | '\u{13441}' | '\u{13442}' | '\u{1d159}'
 }
 
 // The last day on which the notice for one due date may go out.
