@@ -9,7 +9,20 @@
 3. **May an agreement allow 0 banking days?** Yes. Read literally, no day would then be the latest,
    but payers must be told before each debit, so the send day is the day before the debit.
 4. **Must an agreement be dated before the notice?** SPEC.md gives no such rule, so the date is
-   recorded on each result and isn't compared with anything.
+   recorded on each result and isn't compared with anything. One dated 2099 shortens a 2027 notice.
+   The alternative is to fail for an agreement that's dated after the send day.
+5. **Should a lookup be able to say that it doesn't know?** It can only say yes or no, and can't
+   fail, so one that lacks a year's holidays, or can't read its file, has to guess or panic. Without
+   the Christmas holidays, a debit on 2028-01-04 gets a send day that's 3 banking days too late, with
+   no warning. The alternative is to let the lookup fail, and pass its failure to the caller.
+6. **Should the ban hold against a false calendar?** It doesn't. A lookup that calls every day a
+   banking day gives a debit on 2027-01-29 just 8 weekdays of notice, with no agreement. The
+   alternative is a floor of 14 calendar days, which is wrong where banks open on Saturdays.
+7. **Is "-" or "N/A" the name of an agreement?** Any name that shows is accepted. The alternative is
+   to ask for a letter or digit, or for a reference in a fixed form.
+8. **Do plans use a date such as 9999-12-31 for "not scheduled"?** Each day of lateness is looked
+   up, so a thousand such plans take most of a minute. The alternatives are to stop counting at the
+   debit, or to share the count between plans.
 
 ## Rules that must always hold
 1. A payer who is told by the send day gets the full period: at least that many banking days lie
@@ -19,8 +32,8 @@
 4. A planned date is flagged exactly when it's too late, with the number of banking days it's late by.
 5. Every due date gets its own answer, in the schedule's order.
 6. Nobody gets less than the standard period unless the result names the agreement that allows it.
-7. A program that bans the opt-out can't make a shortened period, or get a send day for one. Nor can
-   a package that wasn't granted the opt-out.
+7. A program that bans the opt-out can't make a shortened period, or get a send day for one, by the
+   calendar that it passes. Nor can a package that wasn't granted the opt-out.
 8. An importer can read every part of a result, and can't change any, including its agreement.
 9. No input makes the package panic or loop forever, unless the caller's lookup does.
 

@@ -53,7 +53,8 @@ demo/main.stet is a longer program, with holidays and a shortened period.
 
 The lookup is taken at its word, so it must know the holidays of every year that you use, and give
 the same answer whenever it's asked about the same date. It's asked about each day that's counted
-or skipped. A million due dates with the standard period take under a second on a simple calendar.
+or skipped. A million due dates with the standard period take under a second on a simple calendar,
+but one plan that's to be sent on 9999-12-31 takes about 50 ms.
 
 ## Shortened periods
 A period below the standard can only come from `shortened_period`, which is marked as an opt-out:
@@ -69,7 +70,7 @@ the agreement exists, or what it allows. To ban shortened periods, put this in y
       nobody may use billing/notice_period.shortened_period
 
 `nobody may use other opt-outs` bans it too. Even with no ban, another package can only call it if
-you grant that.
+you grant that. No ban stops a caller from passing a lookup that counts days when banks are shut.
 
 ## What's proved
 These hold for every date and period, and for any lookup that only computes. One that reads a file
@@ -83,6 +84,8 @@ and the proofs rely on Stet's own dates and Unicode tables.
 - Every due date and plan gets its own answer, in order. A call fails only if some due date has no
   debit day, or no day that gives enough notice. The failure says which, and names the first such
   due date as you gave it.
+- A period is refused only if its days are negative or above 2^56, if it's below the standard and
+  comes from `Period.of`, or if its agreement's name is blank.
 - Every period below the standard has an agreement, with the name and date that were given, and
   every result carries the period that it was asked for.
 - No agreement has a name that's empty, or that's only spaces and characters which Unicode marks as
@@ -92,8 +95,9 @@ and the proofs rely on Stet's own dates and Unicode tables.
 
 ## What's only tested
 - That the standard period is 10 banking days. The proofs would hold for another number.
-- That other invisible names are refused, such as a control character or an empty Braille cell, and
-  that names in other scripts are accepted.
+- That other invisible names are refused, and that names in other scripts are accepted. This is
+  tried for every letter and digit, and every character that's unprintable or has no width. Symbols
+  that show as a blank, such as the empty Braille cell, are listed by hand, so one may be missing.
 - The wording of each failure.
 - That an importer's ban refuses `shortened_period`, and that another package needs a grant for it.
 - That an importer can't forge a `Period`, or call the private module that counts without one.
@@ -101,6 +105,8 @@ and the proofs rely on Stet's own dates and Unicode tables.
   it's listed there.
 - That an importer can't change any field of a result, and so can't take its agreement off.
 - That a lookup can't change its caller's variables, and that one which logs gets the same answers.
+- That a plan is flagged exactly when it's after its `send_by`, even if the lookup changes its
+  answers during the call. The dates and the count can't be relied on then.
 
 The tests also compare the answers with a slow model, on generated calendars. The checks from an
 importer's side are scripts, which `stet test --scripts` runs.
