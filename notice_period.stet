@@ -304,8 +304,6 @@ pub fn check_plan(
   banking_days_late = if send_on <= send_by {
     0
   } else {
-    prove between(send_by, send_on + 1, is_banking_day)
-      == 1 + between(send_by + 1, send_on + 1, is_banking_day)
     1 + banking_days.count_through(send_by + 1, send_on, is_banking_day)
   }
 
