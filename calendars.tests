@@ -11,3 +11,9 @@ pub fn is_open_in_england(day: Date) -> Bool {
   holidays = ["2027-03-26", "2027-03-29", "2027-12-27", "2027-12-28", "2028-01-03"]
   is_weekday(day) and not holidays.any(holiday => date(holiday) == day)
 }
+
+// Weekdays, apart from two days after Christmas. It doesn't know any day outside 2027.
+pub fn knows_2027(day: Date) -> Bool? {
+  if day.year != 2027 { return none }
+  is_weekday(day) and day != date("2027-12-27") and day != date("2027-12-28")
+}

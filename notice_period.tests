@@ -1,6 +1,6 @@
 import system { FakeLog }
 import unicode
-import ./calendars { date, is_open_in_england, is_weekday }
+import ./calendars { date, is_open_in_england, is_weekday, knows_2027 }
 
 test "the standard period is ten banking days, and a longer one is allowed" {
   expect Period.standard().banking_days == 10
@@ -227,6 +227,65 @@ test "a list of plans fails at its first due date that has no deadline" {
   expect check_plans(plans, Period.standard(), day => day != late) fails :no_debit_day(late)
 }
 
+test "a due date beyond the holiday list fails, until the list is extended" {
+  due = date("2028-01-04")
+  expect deadline(due, Period.standard(), knows_2027) fails :unknown_day(due, due)
+
+  checked = check_plan(plan("2028-01-04", "2027-12-16"), Period.standard(), day => {
+    if day.year == 2028 { is_weekday(day) and day != date("2028-01-03") } else { knows_2027(day) }
+  })
+
+  expect checked.deadline.send_by == date("2027-12-15") and checked.banking_days_late == 1
+}
+
+test "a list fails at its first due date that needs an unknown day" {
+  schedule = [date("2027-12-31"), date("2028-02-01"), date("2028-01-04")]
+  plans = schedule.map(due => Plan { due, send_on: date("2027-12-01") })
+  expect deadline(schedule[0], Period.standard(), knows_2027).send_by == date("2027-12-14")
+
+  due = date("2028-02-01")
+  expect deadlines(schedule, Period.standard(), knows_2027) fails :unknown_day(due, due)
+  expect check_plans(plans, Period.standard(), knows_2027) fails :unknown_day(due, due)
+}
+
+test "the send day may be unknown, but the day after it may not" {
+  unknown = date("2026-12-31")
+  expect deadline(date("2027-01-15"), Period.standard(), knows_2027).send_by == unknown
+
+  due = date("2027-01-14")
+  expect deadline(due, Period.standard(), knows_2027) fails :unknown_day(due, unknown)
+}
+
+test "the first date of all is never needed, since no send day comes before it" {
+  first = date("0000-01-01")
+  due = date("0000-01-11")
+  expect deadline(due, Period.standard(), day => if day == first { none } else { true })
+    fails :no_send_day(due)
+}
+
+test "a plan needs the days up to its own only if it's late" {
+  period = Period.standard()
+  expect not check_plan(plan("2027-12-31", "2026-06-01"), period, knows_2027).is_late()
+  expect check_plan(plan("2027-12-31", "2027-12-31"), period, knows_2027).banking_days_late == 11
+
+  // This comes before the second plan's failure, though that one has no deadline at all.
+  plans = [plan("2027-12-31", "9999-12-31"), plan("2028-01-04", "2027-12-01")]
+  (due, unknown) = (date("2027-12-31"), date("2028-01-01"))
+  expect check_plan(plans[0], period, knows_2027) fails :unknown_day(due, unknown)
+  expect check_plans(plans, period, knows_2027) fails :unknown_day(due, unknown)
+}
+
+test "unknown days are met on the way to the debit, then back from it, then on to the plan's day" {
+  // The due date is a Saturday, and the debit is on Monday 2027-02-01.
+  in_order = ["2027-01-31", "2027-02-01", "2027-01-29", "2027-01-18", "2027-02-02", "2027-02-06"]
+  unknown = in_order[each(0..in_order.size)..].map(date)
+  late_plan = plan("2027-01-30", "2027-02-06")
+  (due, first) = (late_plan.due, unknown[0])
+  expect check_plan(late_plan, Period.standard(), day => {
+    if unknown.has(day) { none } else { is_weekday(day) }
+  }) fails :unknown_day(due, first)
+}
+
 test "failures say what's wrong" {
   due = date("2027-02-01")
   expect "{InvalidPeriod.out_of_range(-1)}" == "a notice period can't be -1 banking days"
@@ -238,4 +297,6 @@ test "failures say what's wrong" {
     == "the calendar has no banking day on or after 2027-02-01"
   expect "{NoDeadline.no_send_day(due)}"
     == "the calendar has too few banking days before 2027-02-01"
+  expect "{NoDeadline.unknown_day(due, date("2027-01-20"))}"
+    == "the due date 2027-02-01 needs 2027-01-20, which the calendar doesn't know"
 }
