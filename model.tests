@@ -1,4 +1,4 @@
-// Compares the package with a slow model that follows SPEC.md's words, on generated calendars.
+// Compares the package with a slow model that follows the owner's words, on generated calendars.
 
 import time { Date }
 import ./calendars { date }
@@ -34,6 +34,13 @@ fn Calendar.send_day(self, debit: Date, days: Days) -> Date {
   day
 }
 
+// The days that a plan's answer needs, in the order that they're met.
+fn Calendar.needed_days(self, plan: Plan, days: Days) -> List<Date> {
+  debit = @debit_day(plan.due)
+  first = shifted(@send_day(debit, days), 1)
+  plan.due.through(debit) + first.through(debit).reversed() + first.through(plan.send_on)
+}
+
 fn period_of(days: Days) -> Period {
   if days >= 10 { return Period.of(days) }
   notice_period.shortened_period(days, "Mandate 4471", date("2026-11-02"))
@@ -56,6 +63,28 @@ test "lateness agrees with the model" (calendar: Calendar, days: Days, due: Offs
   send_by = calendar.send_day(calendar.debit_day(plan.due), days)
   expect checked.is_late() == (plan.send_on > send_by)
   expect checked.banking_days_late == calendar.days_between(send_by, shifted(plan.send_on, 1))
+}
+
+// The calendar is how the unknown days turn out, and the lookup keeps them from the package.
+test "a plan gets its true answer, or fails for the first unknown day that it needs" (
+  calendar: Calendar,
+  days: Days,
+  due: Offset,
+  sent: Offset,
+  hidden: [Offset; 3],
+) {
+  plan = Plan { due: day_at(due), send_on: day_at(sent) }
+  unknown = hidden.map(day_at)
+  checked = notice_period.check_plan(plan, period_of(days), day => {
+    if unknown.has(day) { none } else { calendar.is_open(day) }
+  }) catch problem {
+    first = calendar.needed_days(plan, days).first_where(day => unknown.has(day))
+    expect problem is :unknown_day(named, day) and named == plan.due and first == day
+    return
+  }
+
+  expect not calendar.needed_days(plan, days).any(day => unknown.has(day))
+  expect checked == notice_period.check_plan(plan, period_of(days), day => calendar.is_open(day))
 }
 
 // No model or proof covers a lookup that changes its answers, but a result must still agree with
