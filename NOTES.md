@@ -11,16 +11,12 @@
 4. **Must an agreement be dated before the notice?** SPEC.md gives no such rule, so the date is
    recorded on each result and isn't compared with anything. One dated 2099 shortens a 2027 notice.
    The alternative is to fail for an agreement that's dated after the send day.
-5. **Should a lookup be able to say that it doesn't know?** It can only say yes or no, and can't
-   fail, so one that lacks a year's holidays, or can't read its file, has to guess or panic. Without
-   the Christmas holidays, a debit on 2028-01-04 gets a send day that's 3 banking days too late, with
-   no warning. The alternative is to let the lookup fail, and pass its failure to the caller.
-6. **Should the ban hold against a false calendar?** It doesn't. A lookup that calls every day a
+5. **Should the ban hold against a false calendar?** It doesn't. A lookup that calls every day a
    banking day gives a debit on 2027-01-29 just 8 weekdays of notice, with no agreement. The
    alternative is a floor of 14 calendar days, which is wrong where banks open on Saturdays.
-7. **Is "-" or "N/A" the name of an agreement?** Any name that shows is accepted. The alternative is
+6. **Is "-" or "N/A" the name of an agreement?** Any name that shows is accepted. The alternative is
    to ask for a letter or digit, or for a reference in a fixed form.
-8. **Do plans use a date such as 9999-12-31 for "not scheduled"?** Each day of lateness is looked
+7. **Do plans use a date such as 9999-12-31 for "not scheduled"?** Each day of lateness is looked
    up, so a thousand such plans take most of a minute. The alternatives are to stop counting at the
    debit, or to share the count between plans.
 
@@ -36,11 +32,15 @@
    calendar that it passes. Nor can a package that wasn't granted the opt-out.
 8. An importer can read every part of a result, and can't change any, including its agreement.
 9. No input makes the package panic or loop forever, unless the caller's lookup does.
+10. No answer rests on a guess: it's the same however the lookup's unknown days turn out. A call
+    fails for an unknown day only if it needs that day.
 
 ## Other rules
 - `shortened_period` accepts a period that isn't shorter than the standard, and keeps its agreement.
 - A number of days that's negative, or above 2^56, fails with `out_of_range`.
 - An agreement's name is kept as it's written, without trimming. It's blank if it has only spaces,
   invisible characters, or accents and joiners with no letter to go on.
+- An unknown day that's met on the way back from the debit is reported at once, even if the period
+  is too long to fit after 0000-01-01. That date isn't needed then, as no send day comes before it.
 - A schedule may be empty or unsorted, and may repeat a date. Today's date plays no part, so a
   deadline may already have passed.

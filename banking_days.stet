@@ -1,5 +1,6 @@
 // Counts and finds banking days. A day here is an integer, counted from 1970-01-01, so that the
 // rules can be stated exactly. A search gives none if it runs out of dates, at the year 0 or 9999.
+// Each function asks only about the days that it needs, and fails at the first that's unknown.
 
 import time { Date, DayNumber }
 
@@ -9,27 +10,58 @@ pub const last_day = 2_932_896  // 9999-12-31
 // The searches and their claims both stop at these, so they mustn't leave any date out.
 claim every date: Date { first_day <= date.day_number() <= last_day }
 
-pub spec fn is_banking(day: Int, is_banking_day: readonly fn(Date) -> Bool) -> Bool {
-  is_banking_day(time.date_of_epoch_day(day))
+pub data UnknownDay { day: DayNumber }
+
+pub spec fn is_banking(day: Int, is_banking_day: readonly fn(Date) -> Bool?) -> Bool {
+  is_banking_day(time.date_of_epoch_day(day)) == true
 }
 
-// The number of banking days between two days, not counting either end.
-pub spec fn between(after: Int, before: Int, is_banking_day: readonly fn(Date) -> Bool) -> Int {
+pub spec fn is_closed(day: Int, is_banking_day: readonly fn(Date) -> Bool?) -> Bool {
+  is_banking_day(time.date_of_epoch_day(day)) == false
+}
+
+pub spec fn is_known(day: Int, is_banking_day: readonly fn(Date) -> Bool?) -> Bool {
+  is_banking_day(time.date_of_epoch_day(day)) is not none
+}
+
+// Whether every day between two days is known, not counting either end.
+pub spec fn knows_between(
+  after: Int,
+  before: Int,
+  is_banking_day: readonly fn(Date) -> Bool?,
+) -> Bool {
+  every day in after + 1..before { is_known(day, is_banking_day) }
+}
+
+// The number of known banking days between two days, not counting either end.
+pub spec fn between(after: Int, before: Int, is_banking_day: readonly fn(Date) -> Bool?) -> Int {
   range_list(after + 1, before).count(day => is_banking(day, is_banking_day))
 }
 
+fn look_up(day: DayNumber, is_banking_day: readonly fn(Date) -> Bool?) -> Bool {
+  is_banking_day(Date.from_day_number(day)) else fail UnknownDay { day }
+}
+
 // Returns `day` if it's a banking day, and otherwise the next one that is.
-pub fn on_or_after(day: DayNumber, is_banking_day: readonly fn(Date) -> Bool) -> DayNumber? {
-  claim if result is some(found) {
-    day <= found
-      and is_banking(found, is_banking_day)
-      and every skipped in day..found { not is_banking(skipped, is_banking_day) }
-  } else {
-    every later in day..=last_day { not is_banking(later, is_banking_day) }
+pub fn on_or_after(day: DayNumber, is_banking_day: readonly fn(Date) -> Bool?) -> DayNumber? {
+  claim if succeeds {
+    if result is some(found) {
+      day <= found
+        and is_banking(found, is_banking_day)
+        and every skipped in day..found { is_closed(skipped, is_banking_day) }
+    } else {
+      every later in day..=last_day { is_closed(later, is_banking_day) }
+    }
+  }
+
+  claim if fails UnknownDay { day: unknown } {
+    day <= unknown
+      and not is_known(unknown, is_banking_day)
+      and every skipped in day..unknown { is_closed(skipped, is_banking_day) }
   }
 
   for candidate in day..=last_day {
-    if is_banking_day(Date.from_day_number(candidate)) { return candidate }
+    if look_up(candidate, is_banking_day) { return candidate }
   }
 
   none
@@ -39,15 +71,26 @@ pub fn on_or_after(day: DayNumber, is_banking_day: readonly fn(Date) -> Bool) ->
 pub fn latest_with_notice(
   debit: DayNumber,
   required: Size,
-  is_banking_day: readonly fn(Date) -> Bool,
+  is_banking_day: readonly fn(Date) -> Bool?,
 ) -> DayNumber? {
-  claim if result is some(found) {
-    found < debit
-      and between(found, debit, is_banking_day) == required
-      and (found + 1 == debit or is_banking(found + 1, is_banking_day))
-      and every later in found + 1..debit { between(later, debit, is_banking_day) < required }
-  } else {
-    every day in first_day..debit { between(day, debit, is_banking_day) < required }
+  claim if succeeds {
+    if result is some(found) {
+      found < debit
+        and knows_between(found, debit, is_banking_day)
+        and between(found, debit, is_banking_day) == required
+        and (found + 1 == debit or is_banking(found + 1, is_banking_day))
+        and every later in found + 1..debit { between(later, debit, is_banking_day) < required }
+    } else {
+      knows_between(first_day, debit, is_banking_day)
+        and every day in first_day..debit { between(day, debit, is_banking_day) < required }
+    }
+  }
+
+  claim if fails UnknownDay { day: unknown } {
+    first_day < unknown < debit
+      and not is_known(unknown, is_banking_day)
+      and knows_between(unknown, debit, is_banking_day)
+      and every later in unknown..debit { between(later, debit, is_banking_day) < required }
   }
 
   var counted = 0
@@ -56,7 +99,10 @@ pub fn latest_with_notice(
     invariant counted < required or candidate == debit or is_banking(candidate, is_banking_day)
 
     if counted == required { return candidate }
-    if is_banking_day(Date.from_day_number(candidate)) { counted += 1 }
+
+    // No notice can be sent before the first day, so it doesn't matter what kind of day that is.
+    if candidate == first_day { break }
+    if look_up(candidate, is_banking_day) { counted += 1 }
   }
 
   none
@@ -66,14 +112,20 @@ pub fn latest_with_notice(
 pub fn count_through(
   after: DayNumber,
   last: DayNumber,
-  is_banking_day: readonly fn(Date) -> Bool,
+  is_banking_day: readonly fn(Date) -> Bool?,
 ) -> Size {
-  claim result == between(after, last + 1, is_banking_day)
-  claim result <= max(0, last - after)
+  claim succeeds == knows_between(after, last + 1, is_banking_day)
+  claim if succeeds { result == between(after, last + 1, is_banking_day) }
+  claim if succeeds { result <= max(0, last - after) }
+  claim if fails UnknownDay { day: unknown } {
+    after < unknown <= last
+      and not is_known(unknown, is_banking_day)
+      and knows_between(after, unknown, is_banking_day)
+  }
 
   var counted = 0
   for day in after + 1..last + 1 {
-    if is_banking_day(Date.from_day_number(day)) { counted += 1 }
+    if look_up(day, is_banking_day) { counted += 1 }
   }
 
   counted

@@ -1,8 +1,9 @@
 // Computes the latest day on which a collection notice may go out, counting banking days before
 // each due date.
 //
-// The caller supplies the payer's calendar as `is_banking_day`. It may be asked about a date more
-// than once, and has to give the same answer each time.
+// The caller supplies the payer's calendar as `is_banking_day`, which answers true, false, or none
+// for a day that it doesn't know. One that returns a plain Bool will do too. It may be asked about
+// a date more than once, and has to give the same answer each time.
 
 pub module
 
@@ -12,7 +13,9 @@ must terminate
 
 import time { Date }
 import unicode
-import ./banking_days { between, first_day, is_banking, last_day }
+import ./banking_days {
+  UnknownDay, between, first_day, is_banking, is_closed, is_known, knows_between, last_day,
+}
 
 // This is fixed here, since a caller who could choose the standard could make any period meet it.
 pub const standard_banking_days = 10
@@ -119,57 +122,91 @@ pub type Deadline {
   claim @due <= @debit
   claim @debit.day_number() - @send_by.day_number() > @period.banking_days
 
-// The calendar has too few banking days, in the years 0 to 9999, to give this due date a deadline.
-pub type NoDeadline = no_debit_day(Date) | no_send_day(Date)
+// Why a due date or a plan has no answer. Each case starts with the due date as the caller gave it.
+pub type NoDeadline =
+  // The calendar has too few banking days, in the years 0 to 9999.
+  | no_debit_day(Date)
+  | no_send_day(Date)
+  // The answer needs a day that the lookup doesn't know, and this is the first that was met.
+  | unknown_day(due: Date, day: Date)
 
 NoDeadline is Shown {
   fn text(self) -> Text {
     match self {
       :no_debit_day(due) => "the calendar has no banking day on or after {due}"
       :no_send_day(due) => "the calendar has too few banking days before {due}"
+      :unknown_day(due, day) => "the due date {due} needs {day}, which the calendar doesn't know"
     }
   }
 }
 
 // Whether `debit` is the first banking day on or after `due`.
-pub spec fn moves_to(due: Int, debit: Int, is_banking_day: readonly fn(Date) -> Bool) -> Bool {
+pub spec fn moves_to(due: Int, debit: Int, is_banking_day: readonly fn(Date) -> Bool?) -> Bool {
   due <= debit
     and is_banking(debit, is_banking_day)
-    and every skipped in due..debit { not is_banking(skipped, is_banking_day) }
+    and every skipped in due..debit { is_closed(skipped, is_banking_day) }
 }
 
-// Whether a notice that's sent on `day` gives the payer the whole period.
+// Whether a notice that's sent on `day` is known to give the payer the whole period.
 pub spec fn is_in_time(
   day: Int,
   debit: Int,
   period: Period,
-  is_banking_day: readonly fn(Date) -> Bool,
+  is_banking_day: readonly fn(Date) -> Bool?,
 ) -> Bool {
   day < debit and between(day, debit, is_banking_day) >= period.banking_days
 }
 
-// Whether some date is in time for this due date.
+// Whether some date is in time for this due date, with no unknown day between it and the debit.
 pub spec fn has_deadline(
   due: Date,
   period: Period,
-  is_banking_day: readonly fn(Date) -> Bool,
+  is_banking_day: readonly fn(Date) -> Bool?,
 ) -> Bool {
   any debit in first_day..=last_day {
-    moves_to(due.day_number(), debit, is_banking_day)
-      and any day in first_day..debit { is_in_time(day, debit, period, is_banking_day) }
+    moves_to(due.day_number(), debit, is_banking_day) and any day in first_day..debit {
+      is_in_time(day, debit, period, is_banking_day) and knows_between(day, debit, is_banking_day)
+    }
   }
+}
+
+// Whether the search for a deadline gets as far as `day` without meeting an unknown one, going
+// forward from the due date to the debit, and then back until the period is complete.
+pub spec fn search_reaches(
+  day: Int,
+  due: Int,
+  period: Period,
+  is_banking_day: readonly fn(Date) -> Bool?,
+) -> Bool {
+  going_forward = due <= day and every skipped in due..day { is_closed(skipped, is_banking_day) }
+  going_back = any debit in first_day..=last_day {
+    moves_to(due, debit, is_banking_day)
+      and first_day < day < debit
+      and knows_between(day, debit, is_banking_day)
+      and not is_in_time(day, debit, period, is_banking_day)
+  }
+
+  going_forward or going_back
 }
 
 // Whether `problem` says why this due date has no deadline, and names it as the caller gave it.
 pub spec fn is_reason(
   problem: NoDeadline,
   due: Date,
-  is_banking_day: readonly fn(Date) -> Bool,
+  period: Period,
+  is_banking_day: readonly fn(Date) -> Bool?,
 ) -> Bool {
-  has_debit_day = any day in due.day_number()..=last_day { is_banking(day, is_banking_day) }
   match problem {
-    :no_debit_day(named) => named == due and not has_debit_day
-    :no_send_day(named) => named == due and has_debit_day
+    :no_debit_day(named) => named == due
+      and every day in due.day_number()..=last_day { is_closed(day, is_banking_day) }
+    :no_send_day(named) => named == due and any debit in first_day..=last_day {
+      moves_to(due.day_number(), debit, is_banking_day)
+        and knows_between(first_day, debit, is_banking_day)
+        and not is_in_time(first_day, debit, period, is_banking_day)
+    }
+    :unknown_day(named, day) => named == due
+      and not is_known(day.day_number(), is_banking_day)
+      and search_reaches(day.day_number(), due.day_number(), period, is_banking_day)
   }
 }
 
@@ -179,22 +216,23 @@ pub spec fn is_deadline(
   answer: Deadline,
   due: Date,
   period: Period,
-  is_banking_day: readonly fn(Date) -> Bool,
+  is_banking_day: readonly fn(Date) -> Bool?,
 ) -> Bool {
   debit = answer.debit.day_number()
   answer.due == due
     and answer.period == period
     and moves_to(due.day_number(), debit, is_banking_day)
+    and knows_between(answer.send_by.day_number(), debit, is_banking_day)
     and every day in first_day..=last_day {
       is_in_time(day, debit, period, is_banking_day) == (day <= answer.send_by.day_number())
     }
 }
 
 // Returns the deadline for one due date.
-pub fn deadline(due: Date, period: Period, is_banking_day: readonly fn(Date) -> Bool) -> Deadline
+pub fn deadline(due: Date, period: Period, is_banking_day: readonly fn(Date) -> Bool?) -> Deadline
     fails NoDeadline {
   claim succeeds == has_deadline(due, period, is_banking_day)
-  claim if fails problem { is_reason(problem, due, is_banking_day) }
+  claim if fails problem { is_reason(problem, due, period, is_banking_day) }
   claim if succeeds { is_deadline(result, due, period, is_banking_day) }
 
   claim if succeeds {
@@ -208,9 +246,15 @@ pub fn deadline(due: Date, period: Period, is_banking_day: readonly fn(Date) -> 
   // A payer always hears before the money is taken.
   claim if succeeds { result.send_by < result.debit and result.due <= result.debit }
 
-  debit = banking_days.on_or_after(due.day_number(), is_banking_day) else fail :no_debit_day(due)
-  send_by = banking_days.latest_with_notice(debit, period.banking_days, is_banking_day)
-    else fail :no_send_day(due)
+  (debit, send_by) = {
+    next = banking_days.on_or_after(due.day_number(), is_banking_day)
+      else fail NoDeadline.no_debit_day(due)
+    latest = banking_days.latest_with_notice(next, period.banking_days, is_banking_day)
+      else fail NoDeadline.no_send_day(due)
+    (next, latest)
+  } catch UnknownDay { day } {
+    fail :unknown_day(due, Date.from_day_number(day))
+  }
 
   Deadline {
     due,
@@ -224,7 +268,7 @@ pub fn deadline(due: Date, period: Period, is_banking_day: readonly fn(Date) -> 
 pub fn deadlines(
   schedule: [Date],
   period: Period,
-  is_banking_day: readonly fn(Date) -> Bool,
+  is_banking_day: readonly fn(Date) -> Bool?,
 ) -> List<Deadline> fails NoDeadline {
   claim succeeds == every due in schedule { has_deadline(due, period, is_banking_day) }
   claim if succeeds {
@@ -236,7 +280,7 @@ pub fn deadlines(
   claim if fails problem {
     any at, due in schedule {
       not has_deadline(due, period, is_banking_day)
-        and is_reason(problem, due, is_banking_day)
+        and is_reason(problem, due, period, is_banking_day)
         and every earlier in schedule[..at] { has_deadline(earlier, period, is_banking_day) }
     }
   }
@@ -260,18 +304,47 @@ pub type CheckedPlan {
 
 pub fn CheckedPlan.is_late(self) -> Bool { @banking_days_late > 0 }
 
+// Whether the plan has a deadline, and no day from its due date to its planned day is unknown.
+pub spec fn has_answer(
+  plan: Plan,
+  period: Period,
+  is_banking_day: readonly fn(Date) -> Bool?,
+) -> Bool {
+  has_deadline(plan.due, period, is_banking_day)
+    and knows_between(plan.due.day_number() - 1, plan.send_on.day_number() + 1, is_banking_day)
+}
+
+// Whether `problem` says why this plan has no answer. A problem with its deadline comes first.
+pub spec fn is_plan_reason(
+  problem: NoDeadline,
+  plan: Plan,
+  period: Period,
+  is_banking_day: readonly fn(Date) -> Bool?,
+) -> Bool {
+  if not has_deadline(plan.due, period, is_banking_day) {
+    return is_reason(problem, plan.due, period, is_banking_day)
+  }
+
+  problem is :unknown_day(named, day)
+    and named == plan.due
+    and plan.due < day <= plan.send_on
+    and not is_known(day.day_number(), is_banking_day)
+    and knows_between(plan.due.day_number() - 1, day.day_number(), is_banking_day)
+}
+
 // Whether `answer` is the right one for this plan.
 pub spec fn is_checked(
   answer: CheckedPlan,
   plan: Plan,
   period: Period,
-  is_banking_day: readonly fn(Date) -> Bool,
+  is_banking_day: readonly fn(Date) -> Bool?,
 ) -> Bool {
   send_on = plan.send_on.day_number()
   send_by = answer.deadline.send_by.day_number()
   debit = answer.deadline.debit.day_number()
   answer.send_on == plan.send_on
     and is_deadline(answer.deadline, plan.due, period, is_banking_day)
+    and knows_between(send_by, send_on + 1, is_banking_day)
     and answer.is_late() == not is_in_time(send_on, debit, period, is_banking_day)
     and answer.banking_days_late == between(send_by, send_on + 1, is_banking_day)
 }
@@ -280,10 +353,10 @@ pub spec fn is_checked(
 pub fn check_plan(
   plan: Plan,
   period: Period,
-  is_banking_day: readonly fn(Date) -> Bool,
+  is_banking_day: readonly fn(Date) -> Bool?,
 ) -> CheckedPlan fails NoDeadline {
-  claim succeeds == has_deadline(plan.due, period, is_banking_day)
-  claim if fails problem { is_reason(problem, plan.due, is_banking_day) }
+  claim succeeds == has_answer(plan, period, is_banking_day)
+  claim if fails problem { is_plan_reason(problem, plan, period, is_banking_day) }
   claim if succeeds { is_checked(result, plan, period, is_banking_day) }
 
   // A notice that's sent on the day of the debit, or after it, never passes.
@@ -304,7 +377,15 @@ pub fn check_plan(
   banking_days_late = if send_on <= send_by {
     0
   } else {
-    1 + banking_days.count_through(send_by + 1, send_on, is_banking_day)
+    further = banking_days.count_through(
+      send_by + 1,
+      send_on,
+      is_banking_day,
+    ) catch UnknownDay { day } {
+      fail :unknown_day(plan.due, Date.from_day_number(day))
+    }
+
+    1 + further
   }
 
   CheckedPlan { deadline: found, send_on: plan.send_on, banking_days_late }
@@ -314,20 +395,20 @@ pub fn check_plan(
 pub fn check_plans(
   plans: [Plan],
   period: Period,
-  is_banking_day: readonly fn(Date) -> Bool,
+  is_banking_day: readonly fn(Date) -> Bool?,
 ) -> List<CheckedPlan> fails NoDeadline {
-  claim succeeds == every plan in plans { has_deadline(plan.due, period, is_banking_day) }
+  claim succeeds == every plan in plans { has_answer(plan, period, is_banking_day) }
   claim if succeeds {
     result.size == plans.size
       and every at, plan in plans { is_checked(result[at], plan, period, is_banking_day) }
   }
 
-  // A failure is about the first plan that has no deadline.
+  // A failure is about the first plan that has no answer.
   claim if fails problem {
     any at, plan in plans {
-      not has_deadline(plan.due, period, is_banking_day)
-        and is_reason(problem, plan.due, is_banking_day)
-        and every earlier in plans[..at] { has_deadline(earlier.due, period, is_banking_day) }
+      not has_answer(plan, period, is_banking_day)
+        and is_plan_reason(problem, plan, period, is_banking_day)
+        and every earlier in plans[..at] { has_answer(earlier, period, is_banking_day) }
     }
   }
 

@@ -259,8 +259,11 @@ test "the send day may be unknown, but the day after it may not" {
 test "the first date of all is never needed, since no send day comes before it" {
   first = date("0000-01-01")
   due = date("0000-01-11")
-  expect deadline(due, Period.standard(), day => if day == first { none } else { true })
-    fails :no_send_day(due)
+  expect deadline(due, Period.standard(), day => if day == first {
+    none
+  } else {
+    true
+  }) fails :no_send_day(due)
 }
 
 test "a plan needs the days up to its own only if it's late" {
@@ -284,6 +287,19 @@ test "unknown days are met on the way to the debit, then back from it, then on t
   expect check_plan(late_plan, Period.standard(), day => {
     if unknown.has(day) { none } else { is_weekday(day) }
   }) fails :unknown_day(due, first)
+}
+
+fn send_day(due: Date, is_open: readonly fn(Date) -> Bool) -> Date {
+  deadline(due, Period.standard(), is_open).send_by
+}
+
+data Country { is_open: fn(Date) -> Bool }
+
+test "a yes-or-no lookup can be passed on from a parameter, or from a field" {
+  due = date("2027-01-29")
+  country = Country { is_open: is_weekday }
+  expect send_day(due, is_weekday) == date("2027-01-14")
+  expect deadline(due, Period.standard(), country.is_open).send_by == date("2027-01-14")
 }
 
 test "failures say what's wrong" {
