@@ -11,6 +11,8 @@ must be proved
 must not panic
 must terminate
 
+part laws
+
 import time { Date }
 import unicode
 import ./banking_days {
