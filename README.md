@@ -12,8 +12,14 @@ Add it to your program, where DIR is this folder:
 import time { Date }
 import billing/notice_period { Period, Plan }
 
-// A real lookup also knows the payer's holidays.
-fn is_banking_day(day: Date) -> Bool { day.weekday() <= 5 }
+// A real list has all of the payer's holidays for the year.
+const holidays = [Date { year: 2027, month: 12, day: 27 }, Date { year: 2027, month: 12, day: 28 }]
+
+// The list ends with 2027, so for any other year the answer is none: "I don't know".
+fn is_banking_day(day: Date) -> Bool? {
+  if day.year != 2027 { return none }
+  day.weekday() <= 5 and not holidays.has(day)
+}
 
 fn main() {
   due = Date { year: 2027, month: 1, day: 30 }  // A Saturday.
@@ -26,6 +32,12 @@ fn main() {
   for checked in notice_period.check_plans([plan], Period.standard(), is_banking_day) {
     // Prints "banking days late: 2".
     if checked.is_late() { Console.print("banking days late: {checked.banking_days_late}") }
+  }
+
+  next_year = Date { year: 2028, month: 1, day: 4 }
+  _ = notice_period.deadline(next_year, Period.standard(), is_banking_day) catch problem {
+    // Prints "the due date 2028-01-04 needs 2028-01-04, which the calendar doesn't know".
+    Console.print("{problem}")
   }
 }
 ```
@@ -48,13 +60,27 @@ demo/main.stet is a longer program, with holidays and a shortened period.
   two, not counting either. It may be a weekend or a holiday. If you can't send then, send earlier.
 - A plan is late by the banking days after `send_by`, up to and including its own day. The count
   carries on past the debit.
-- A call fails with `NoDeadline`, naming the first such due date, if the calendar has too few
-  banking days in the years 0 to 9999.
 
-The lookup is taken at its word, so it must know the holidays of every year that you use, and give
-the same answer whenever it's asked about the same date. It's asked about each day that's counted
-or skipped. A million due dates with the standard period take under a second on a simple calendar,
-but one plan that's to be sent on 9999-12-31 takes about 50 ms.
+## The lookup
+It answers `true`, `false`, or `none` for a day that it doesn't know. One that returns a plain
+`Bool` works too, but it has to know the holidays of every year that you use. Either kind is taken
+at its word, and must give the same answer whenever it's asked about the same date.
+
+A deadline needs each day from the due date to the debit, and each day after `send_by` up to the
+debit. A late plan also needs each day up to and including its own. An unknown day that isn't
+needed changes nothing, even if it's `send_by` itself.
+
+A million due dates with the standard period take under a second on a simple calendar, but one plan
+that's to be sent on 9999-12-31 takes about 50 ms, if the lookup answers for every day until then.
+
+## When there's no answer
+A call fails with a `NoDeadline`, whose `due` is the due date as you gave it. A list fails at its
+first due date or plan that has no answer.
+
+| Case | Why |
+|-|-|
+| `no_debit_day(due)`, `no_send_day(due)` | The calendar has too few banking days in the years 0 to 9999. |
+| `unknown_day(due, day)` | The lookup doesn't know a needed day. `day` is the first one met, going forward from the due date to the debit, then back from the debit, then forward to a late plan's day. |
 
 ## Shortened periods
 A period below the standard can only come from `shortened_period`, which is marked as an opt-out:
@@ -73,17 +99,18 @@ the agreement exists, or what it allows. To ban shortened periods, put this in y
 you grant that. No ban stops a caller from passing a lookup that counts days when banks are shut.
 
 ## What's proved
-These hold for every date and period, and for any lookup that only computes. One that reads a file
-or the clock, or logs, is allowed but isn't covered. "Banking day" means whatever your lookup says,
-and the proofs rely on Stet's own dates and Unicode tables.
+These hold for every date and period, and for any lookup of either kind that only computes. One that
+reads a file or the clock, or logs, is allowed but isn't covered. "Banking day" means whatever your
+lookup says, and the proofs rely on Stet's own dates and Unicode tables.
 - The debit day is the first banking day on or after the due date.
 - A notice sent on `send_by` or earlier precedes the debit and gives the whole period. One sent on
   any later day doesn't.
 - A plan is flagged exactly when it's after `send_by`, with the count described above. If it's
   before the debit, that's how many banking days of notice the payer would lose.
-- Every due date and plan gets its own answer, in order. A call fails only if some due date has no
-  debit day, or no day that gives enough notice. The failure says which, and names the first such
-  due date as you gave it.
+- No answer rests on a guess: it's the same however the unknown days turn out. A call that fails for
+  an unknown day names the first one met, and any answer that it could have had needs that day.
+- Every due date and plan gets its own answer, in order. A call fails only for a reason in the table
+  above. The failure says which, and names the first such due date as you gave it.
 - A period is refused only if its days are negative or above 2^56, if it's below the standard and
   comes from `Period.of`, or if its agreement's name is blank.
 - Every period below the standard has an agreement, with the name and date that were given, and
@@ -108,5 +135,5 @@ and the proofs rely on Stet's own dates and Unicode tables.
 - That a plan is flagged exactly when it's after its `send_by`, even if the lookup changes its
   answers during the call. The dates and the count can't be relied on then.
 
-The tests also compare the answers with a slow model, on generated calendars. The checks from an
-importer's side are scripts, which `stet test --scripts` runs.
+The tests also compare the answers with a slow model, on generated calendars with and without
+unknown days. The checks from an importer's side are scripts, which `stet test --scripts` runs.

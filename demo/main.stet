@@ -3,10 +3,14 @@
 import notice_period { Period, Plan }
 import time { Date }
 
-// A real lookup has to know the holidays of every year that the schedule touches.
+// England's bank holidays from February to July 2027.
 const holidays = [date("2027-03-26"), date("2027-03-29"), date("2027-05-03"), date("2027-05-31")]
 
-fn is_banking_day(day: Date) -> Bool { day.weekday() <= 5 and not holidays.has(day) }
+// Beyond its list of holidays, the lookup says that it doesn't know.
+fn is_banking_day(day: Date) -> Bool? {
+  if day.year != 2027 or not 2 <= day.month <= 7 { return none }
+  day.weekday() <= 5 and not holidays.has(day)
+}
 
 fn date(text: Str) -> Date { Date.parse(text) else panic("not a date: {text}") }
 
