@@ -302,6 +302,11 @@ test "a yes-or-no lookup can be passed on from a parameter, or from a field" {
   expect deadline(due, Period.standard(), country.is_open).send_by == date("2027-01-14")
 }
 
+test "an agreement that isn't made until 2099 doesn't shorten a notice in 2027" {
+  period = shortened_period(3, "Mandate 4471", date("2099-01-01"))
+  expect deadline(date("2027-01-29"), period, is_weekday) fails _
+}
+
 test "failures say what's wrong" {
   due = date("2027-02-01")
   expect "{InvalidPeriod.out_of_range(-1)}" == "a notice period can't be -1 banking days"
