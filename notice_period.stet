@@ -124,6 +124,10 @@ pub type Deadline {
   claim @due <= @debit
   claim @debit.day_number() - @send_by.day_number() > @period.banking_days
 
+  // Nor does anyone get less than the standard period under an agreement dated after the send day.
+  claim @period.banking_days >= standard_banking_days
+    or (@period.agreement is some(agreement) and agreement.date <= @send_by)
+
 // Why a due date or a plan has no answer. Each case starts with the due date as the caller gave it.
 pub type NoDeadline =
   // The calendar has too few banking days, in the years 0 to 9999.
