@@ -8,15 +8,12 @@
    banking day, so it may. It's often a Sunday.
 3. **May an agreement allow 0 banking days?** Yes. Read literally, no day would then be the latest,
    but payers must be told before each debit, so the send day is the day before the debit.
-4. **Must an agreement be dated before the notice?** SPEC.md gives no such rule, so the date is
-   recorded on each result and isn't compared with anything. One dated 2099 shortens a 2027 notice.
-   The alternative is to fail for an agreement that's dated after the send day.
-5. **Should the ban hold against a false calendar?** It doesn't. A lookup that calls every day a
+4. **Should the ban hold against a false calendar?** It doesn't. A lookup that calls every day a
    banking day gives a debit on 2027-01-29 just 8 weekdays of notice, with no agreement. The
    alternative is a floor of 14 calendar days, which is wrong where banks open on Saturdays.
-6. **Is "-" or "N/A" the name of an agreement?** Any name that shows is accepted. The alternative is
+5. **Is "-" or "N/A" the name of an agreement?** Any name that shows is accepted. The alternative is
    to ask for a letter or digit, or for a reference in a fixed form.
-7. **Do plans use a date such as 9999-12-31 for "not scheduled"?** Each day of lateness is looked
+6. **Do plans use a date such as 9999-12-31 for "not scheduled"?** Each day of lateness is looked
    up, so a thousand such plans take most of a minute. The alternatives are to stop counting at the
    debit, or to share the count between plans.
 
@@ -34,6 +31,7 @@
 9. No input makes the package panic or loop forever, unless the caller's lookup does.
 10. No answer rests on a guess: it's the same however the lookup's unknown days turn out. A call
     fails for an unknown day only if it needs that day.
+11. Nobody gets less than the standard period under an agreement dated after their send day.
 
 ## Other rules
 - `shortened_period` accepts a period that isn't shorter than the standard, and keeps its agreement.

@@ -81,6 +81,10 @@ first due date or plan that has no answer.
 |-|-|
 | `no_debit_day(due)`, `no_send_day(due)` | The calendar has too few banking days in the years 0 to 9999. |
 | `unknown_day(due, day)` | The lookup doesn't know a needed day. `day` is the first one met, going forward from the due date to the debit, then back from the debit, then forward to a late plan's day. |
+| `agreement_too_late(due, send_by, agreement_name, agreement_date)` | The period is below the standard, and its agreement is dated after the send day. |
+
+A failure to find the send day comes first, then one for the agreement, and then one for an unknown
+day in counting lateness.
 
 ## Shortened periods
 A period below the standard can only come from `shortened_period`, which is marked as an opt-out:
@@ -89,8 +93,12 @@ A period below the standard can only come from `shortened_period`, which is mark
 period = notice_period.shortened_period(3, "Mandate 4471", Date { year: 2026, month: 11, day: 2 })
 ```
 
-Each deadline then has that `name` and `date` in `period.agreement`. The package can't tell whether
-the agreement exists, or what it allows. To ban shortened periods, put this in your package.stet:
+Each deadline then has that `name` and `date` in `period.agreement`. If the period is below the
+standard, a due date fails when the agreement is dated after its `send_by`, and so does a plan for
+it. The same day is fine, and a plan's own day isn't compared with the agreement.
+
+The package can't tell whether the agreement exists, or what it allows. To ban shortened periods,
+put this in your package.stet:
 
     limits
       nobody may use billing/notice_period.shortened_period
@@ -115,6 +123,7 @@ lookup says, and the proofs rely on Stet's own dates and Unicode tables.
   comes from `Period.of`, or if its agreement's name is blank.
 - Every period below the standard has an agreement, with the name and date that were given, and
   every result carries the period that it was asked for.
+- No result has a period below the standard under an agreement dated after its `send_by`.
 - No agreement has a name that's empty, or that's only spaces and characters which Unicode marks as
   ignorable. A name with an ASCII letter, digit or symbol in it is always accepted.
 - The package doesn't panic or loop forever, unless your lookup does or memory runs out. This rests

@@ -87,6 +87,26 @@ test "a plan gets its true answer, or fails for the first unknown day that it ne
   expect checked == notice_period.check_plan(plan, period_of(days), day => calendar.is_open(day))
 }
 
+test "a plan fails just when its period is short and its agreement is after the send day" (
+  calendar: Calendar,
+  days: Days,
+  due: Offset,
+  sent: Offset,
+  made: Offset,
+) {
+  plan = Plan { due: day_at(due), send_on: day_at(sent) }
+  period = notice_period.shortened_period(days, "Mandate 4471", day_at(made))
+  send_by = calendar.send_day(calendar.debit_day(plan.due), days)
+  is_refused = days < 10 and day_at(made) > send_by
+  checked = notice_period.check_plan(plan, period, day => calendar.is_open(day)) catch problem {
+    expect is_refused
+    expect problem == :agreement_too_late(plan.due, send_by, "Mandate 4471", day_at(made))
+    return
+  }
+
+  expect not is_refused and checked.deadline.send_by == send_by
+}
+
 // No model or proof covers a lookup that changes its answers, but a result must still agree with
 // itself.
 test "a plan is judged by its own deadline" (days: Days, due: Offset, sent: Offset) {

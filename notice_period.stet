@@ -63,7 +63,8 @@ pub fn Period.of(days: Int) -> Period fails InvalidPeriod {
 }
 
 // Makes a period that may be shorter than the standard one, as the named agreement allows. The
-// agreement stays on every result, even if the period turns out not to be shorter.
+// agreement stays on every result, even if the period turns out not to be shorter. If it is
+// shorter, a due date fails when its send day is before the agreement's date.
 pub restricted fn shortened_period(days: Int, agreement_name: Str, agreement_date: Date) -> Period
     fails InvalidPeriod {
   weakens "Payers get less notice than the standard, on your word that the agreement allows it."
@@ -135,6 +136,8 @@ pub type NoDeadline =
   | no_send_day(Date)
   // The answer needs a day that the lookup doesn't know, and this is the first that was met.
   | unknown_day(due: Date, day: Date)
+  // The period is below the standard, and its agreement is dated after the send day.
+  | agreement_too_late(due: Date, send_by: Date, agreement_name: Text, agreement_date: Date)
 
 NoDeadline is Shown {
   fn text(self) -> Text {
@@ -142,6 +145,8 @@ NoDeadline is Shown {
       :no_debit_day(due) => "the calendar has no banking day on or after {due}"
       :no_send_day(due) => "the calendar has too few banking days before {due}"
       :unknown_day(due, day) => "the due date {due} needs {day}, which the calendar doesn't know"
+      :agreement_too_late(due, send_by, name, date) =>
+        "the notice for {due} must go out by {send_by}, but the agreement {name} is dated {date}"
     }
   }
 }
@@ -163,7 +168,14 @@ pub spec fn is_in_time(
   day < debit and between(day, debit, is_banking_day) >= period.banking_days
 }
 
-// Whether some date is in time for this due date, with no unknown day between it and the debit.
+// Whether the period may be used on `day`. One below the standard needs its agreement by then.
+pub spec fn is_in_force(period: Period, day: Int) -> Bool {
+  period.banking_days >= standard_banking_days
+    or (period.agreement is some(agreement) and agreement.date.day_number() <= day)
+}
+
+// Whether some date is in time for this due date, with the period in force, and with no unknown
+// day between it and the debit.
 pub spec fn has_deadline(
   due: Date,
   period: Period,
@@ -171,8 +183,23 @@ pub spec fn has_deadline(
 ) -> Bool {
   any debit in first_day..=last_day {
     moves_to(due.day_number(), debit, is_banking_day) and any day in first_day..debit {
-      is_in_time(day, debit, period, is_banking_day) and knows_between(day, debit, is_banking_day)
+      is_in_time(day, debit, period, is_banking_day)
+        and is_in_force(period, day)
+        and knows_between(day, debit, is_banking_day)
     }
+  }
+}
+
+// Whether a notice is in time on each day up to `send_by`, and on no other, whatever the unknown
+// days are.
+pub spec fn is_send_day(
+  send_by: Int,
+  debit: Int,
+  period: Period,
+  is_banking_day: readonly fn(Date) -> Bool?,
+) -> Bool {
+  knows_between(send_by, debit, is_banking_day) and every day in first_day..=last_day {
+    is_in_time(day, debit, period, is_banking_day) == (day <= send_by)
   }
 }
 
@@ -213,11 +240,20 @@ pub spec fn is_reason(
     :unknown_day(named, day) => named == due
       and not is_known(day.day_number(), is_banking_day)
       and search_reaches(day.day_number(), due.day_number(), period, is_banking_day)
+    :agreement_too_late(named, send_by, name, date) => named == due
+      and period.banking_days < standard_banking_days
+      and period.agreement is some(agreement)
+      and agreement.name == name
+      and agreement.date == date
+      and send_by < date
+      and any debit in first_day..=last_day {
+        moves_to(due.day_number(), debit, is_banking_day)
+          and is_send_day(send_by.day_number(), debit, period, is_banking_day)
+      }
   }
 }
 
-// Whether `answer` is the right one: a notice is in time on each day up to `send_by`, and on no
-// other.
+// Whether `answer` is the right one for this due date.
 pub spec fn is_deadline(
   answer: Deadline,
   due: Date,
@@ -228,10 +264,7 @@ pub spec fn is_deadline(
   answer.due == due
     and answer.period == period
     and moves_to(due.day_number(), debit, is_banking_day)
-    and knows_between(answer.send_by.day_number(), debit, is_banking_day)
-    and every day in first_day..=last_day {
-      is_in_time(day, debit, period, is_banking_day) == (day <= answer.send_by.day_number())
-    }
+    and is_send_day(answer.send_by.day_number(), debit, period, is_banking_day)
 }
 
 // Returns the deadline for one due date.
@@ -257,17 +290,18 @@ pub fn deadline(due: Date, period: Period, is_banking_day: readonly fn(Date) -> 
       else fail NoDeadline.no_debit_day(due)
     latest = banking_days.latest_with_notice(next, period.banking_days, is_banking_day)
       else fail NoDeadline.no_send_day(due)
-    (next, latest)
+    (Date.from_day_number(next), Date.from_day_number(latest))
   } catch UnknownDay { day } {
     fail :unknown_day(due, Date.from_day_number(day))
   }
 
-  Deadline {
-    due,
-    debit: Date.from_day_number(debit),
-    send_by: Date.from_day_number(send_by),
-    period,
+  if period.banking_days < standard_banking_days
+      and period.agreement is some(agreement)
+      and agreement.date > send_by {
+    fail :agreement_too_late(due, send_by, agreement.name, agreement.date)
   }
+
+  Deadline { due, debit, send_by, period }
 }
 
 // Returns a deadline for each due date, in the same order. The dates needn't be sorted or distinct.

@@ -304,7 +304,57 @@ test "a yes-or-no lookup can be passed on from a parameter, or from a field" {
 
 test "an agreement that isn't made until 2099 doesn't shorten a notice in 2027" {
   period = shortened_period(3, "Mandate 4471", date("2099-01-01"))
-  expect deadline(date("2027-01-29"), period, is_weekday) fails _
+  expect deadline(date("2027-01-29"), period, is_weekday) fails :agreement_too_late(_, _, _, _)
+}
+
+test "an agreement may be dated on the send day, and after a planned day" {
+  period = shortened_period(3, "Mandate 4471", date("2027-01-25"))
+  early = plan("2027-01-29", "2027-01-20")
+  expect deadline(early.due, period, knows_2027).send_by == date("2027-01-25")
+  expect not check_plan(early, period, knows_2027).is_late()
+  expect check_plan(early, period, is_weekday) == check_plan(early, period, knows_2027)
+}
+
+test "an agreement dated after the send day fails the due date, and any plan for it" {
+  (due, send_by, made) = (date("2027-01-29"), date("2027-01-25"), date("2027-01-26"))
+  period = shortened_period(3, "Mandate 4471", made)
+  problem = NoDeadline.agreement_too_late(due, send_by, "Mandate 4471", made)
+  any_plan = plan("2027-01-29", each("2027-01-20", "2027-01-26", "9999-12-31"))
+  expect deadline(due, period, knows_2027) fails problem
+  expect deadline(due, period, is_weekday) fails problem
+  expect check_plan(any_plan, period, knows_2027) fails problem
+  expect check_plan(any_plan, period, is_weekday) fails problem
+
+  // Of these, only the first has an answer, and the last needs an unknown day.
+  schedule = [date("2027-02-26"), due, date("2028-01-04")]
+  plans = schedule.map(day => Plan { due: day, send_on: made })
+  expect deadlines(schedule, period, knows_2027) fails problem
+  expect check_plans(plans, period, knows_2027) fails problem
+}
+
+test "with a period of zero, an agreement dated on the day of the debit is too late" {
+  (sunday, monday) = (date("2027-01-31"), date("2027-02-01"))
+  answer = deadline(sunday, shortened_period(0, "Mandate 4471", sunday), knows_2027)
+  expect answer.debit == monday and answer.send_by == sunday
+  expect deadline(
+    sunday,
+    shortened_period(0, "Mandate 4471", monday),
+    knows_2027,
+  ) fails :agreement_too_late(sunday, sunday, "Mandate 4471", monday)
+}
+
+test "a period that isn't below the standard keeps its agreement, whatever the date" {
+  made = date("2099-01-01")
+  answer = deadline(date("2027-01-29"), shortened_period(10, "Mandate 4471", made), knows_2027)
+  expect answer.send_by == date("2027-01-14")
+  expect answer.period.agreement == Agreement { name: "Mandate 4471", date: made }
+}
+
+test "a failure to find the send day comes before one for the agreement" {
+  period = shortened_period(9, "Mandate 4471", date("2099-01-01"))
+  (due, unknown, early) = (date("2027-01-04"), date("2026-12-31"), date("0000-01-05"))
+  expect deadline(due, period, knows_2027) fails :unknown_day(due, unknown)
+  expect deadline(early, period, is_weekday) fails :no_send_day(early)
 }
 
 test "failures say what's wrong" {
@@ -320,4 +370,6 @@ test "failures say what's wrong" {
     == "the calendar has too few banking days before 2027-02-01"
   expect "{NoDeadline.unknown_day(due, date("2027-01-20"))}"
     == "the due date 2027-02-01 needs 2027-01-20, which the calendar doesn't know"
+  expect "{NoDeadline.agreement_too_late(due, date("2027-01-26"), "M7", date("2027-01-27"))}"
+    == "the notice for 2027-02-01 must go out by 2027-01-26, but the agreement M7 is dated 2027-01-27"
 }

@@ -40,7 +40,8 @@ refused() {
 
 standard='notice_period.Period.standard()'
 date='Date { year: 2026, month: 11, day: 2 }'
-shortened="period = notice_period.shortened_period(3, \"Mandate 4471\", $date)"
+agreed='Date { year: 2026, month: 10, day: 1 }'
+shortened="period = notice_period.shortened_period(3, \"Mandate 4471\", $agreed)"
 
 prints 3 "$shortened"
 
