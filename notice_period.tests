@@ -100,6 +100,11 @@ test "a character that's printed as a blank isn't a name" {
   expect shortened_period(3, blank, date("2026-11-02")) fails :unnamed_agreement
 }
 
+test "punctuation alone isn't a name" {
+  unnamed = each("-", " ?? ", "—", "\u{3164}-")
+  expect shortened_period(3, unnamed, date("2026-11-02")) fails :unnamed_agreement
+}
+
 test "one visible character makes a name, in any script" {
   visible = each("-", "é", "Ж", "ع", "א", "क", "ก", "契", "계", "\u{2801}", "\u{20000}")
   name = "\u{200b} {visible}\n"
@@ -127,7 +132,7 @@ test "every letter or digit that shows is a name, apart from two blank hieroglyp
 }
 
 test "an agreement's name is kept as it's written, for a period of any length" {
-  name = each("7", " Mandate 4471 ", "口座振替契約")
+  name = each("7", " Mandate 4471 ", "口座振替契約", "#7", "N/A", "契約", " é ")
   expect shortened_period(each(0, 9, 10, 30), name, date("2026-11-02")).agreement?.name == name
 }
 
