@@ -25,6 +25,7 @@ pub const standard_banking_days = 10
 // The agreement that allows a shortened period.
 pub type Agreement { pub readonly name: Text, pub readonly date: Date }
   claim not is_blank(@name)
+  claim @name.chars.any(c => unicode.is_letter(c) or unicode.is_digit(c))
 
 // How many banking days of notice a payer is owed. Don't give this a format, such as JSON, or an
 // importer could read in a shortened one without the opt-out.

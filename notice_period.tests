@@ -125,6 +125,17 @@ test "no character that's unprintable, or takes up no room, is a name" {
   expect unseen.first_where(is_name) is none
 }
 
+test "no character but a letter or a digit is a name" {
+  others = all_chars().filter(c => not unicode.is_letter(c) and not unicode.is_digit(c))
+  expect others.first_where(is_name) is none
+}
+
+test "a character that isn't a name doesn't become one beside another" {
+  parts = ["-", "€", " ", "\u{301}", "\u{200b}", "\u{3164}", "\u{1160}", "\u{13441}"]
+  name = "{parts[each(0..parts.size)]}{parts[each(0..parts.size)]}"
+  expect shortened_period(3, name, date("2026-11-02")) fails :unnamed_agreement
+}
+
 test "every letter or digit that shows is a name, apart from two blank hieroglyphs" {
   shown = all_chars().filter(c => unicode.char_width(c) > 0 and not unicode.is_default_ignorable(c))
   refused = shown.filter(c => (unicode.is_letter(c) or unicode.is_digit(c)) and not is_name(c))
