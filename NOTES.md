@@ -11,9 +11,7 @@
 4. **Should the ban hold against a false calendar?** It doesn't. A lookup that calls every day a
    banking day gives a debit on 2027-01-29 just 8 weekdays of notice, with no agreement. The
    alternative is a floor of 14 calendar days, which is wrong where banks open on Saturdays.
-5. **Is "-" or "N/A" the name of an agreement?** Any name that shows is accepted. The alternative is
-   to ask for a letter or digit, or for a reference in a fixed form.
-6. **Do plans use a date such as 9999-12-31 for "not scheduled"?** Each day of lateness is looked
+5. **Do plans use a date such as 9999-12-31 for "not scheduled"?** Each day of lateness is looked
    up, so a thousand such plans take most of a minute. The alternatives are to stop counting at the
    debit, or to share the count between plans.
 
@@ -36,8 +34,8 @@
 ## Other rules
 - `shortened_period` accepts a period that isn't shorter than the standard, and keeps its agreement.
 - A number of days that's negative, or above 2^56, fails with `out_of_range`.
-- An agreement's name is kept as it's written, without trimming. It's blank if it has only spaces,
-  invisible characters, or accents and joiners with no letter to go on.
+- An agreement's name is kept as it's written, without trimming. Letters and digits are Unicode's
+  letters and decimal digits, so other numerals, such as "½", "①" or "Ⅷ", aren't a name alone.
 - An unknown day that's met on the way back from the debit is reported at once, even if the period
   is too long to fit after 0000-01-01. That date isn't needed then, as no send day comes before it.
 - A schedule may be empty or unsorted, and may repeat a date. Today's date plays no part, so a

@@ -48,7 +48,7 @@ demo/main.stet is a longer program, with holidays and a shortened period.
 |-|-|
 | `Period.standard()` | The standard period, 10 banking days. |
 | `Period.of(days)` | A period of 10 banking days or more. It fails for fewer. |
-| `shortened_period(days, name, date)` | A period that an agreement allows. It fails if `days` is negative or the name is blank. |
+| `shortened_period(days, name, date)` | A period that an agreement allows. It fails if `days` is negative or the name has no visible letter or digit. |
 | `deadlines(schedule, period, is_banking_day)` | For each due date, its `due`, `debit`, `send_by` and `period`. |
 | `check_plans(plans, period, is_banking_day)` | For each plan, its `deadline`, `send_on`, `is_late()` and `banking_days_late`. |
 
@@ -97,8 +97,9 @@ Each deadline then has that `name` and `date` in `period.agreement`. If the peri
 standard, a due date fails when the agreement is dated after its `send_by`, and so does a plan for
 it. The same day is fine, and a plan's own day isn't compared with the agreement.
 
-The package can't tell whether the agreement exists, or what it allows. To ban shortened periods,
-put this in your package.stet:
+The name needs at least one visible letter or digit, in any script, so "-" is refused as unnamed.
+"N/A" passes, since the package can't know whether an agreement exists, or what it allows. To ban
+shortened periods, put this in your package.stet:
 
     limits
       nobody may use billing/notice_period.shortened_period
@@ -120,20 +121,20 @@ lookup says, and the proofs rely on Stet's own dates and Unicode tables.
 - Every due date and plan gets its own answer, in order. A call fails only for a reason in the table
   above. The failure says which, and names the first such due date as you gave it.
 - A period is refused only if its days are negative or above 2^56, if it's below the standard and
-  comes from `Period.of`, or if its agreement's name is blank.
+  comes from `Period.of`, or if its agreement counts as unnamed.
 - Every period below the standard has an agreement, with the name and date that were given, and
   every result carries the period that it was asked for.
 - No result has a period below the standard under an agreement dated after its `send_by`.
-- No agreement has a name that's empty, or that's only spaces and characters which Unicode marks as
-  ignorable. A name with an ASCII letter, digit or symbol in it is always accepted.
+- Every agreement's name has a letter or a digit, and none is only spaces and characters which
+  Unicode marks as ignorable. A name with an ASCII letter or digit in it is always accepted.
 - The package doesn't panic or loop forever, unless your lookup does or memory runs out. This rests
   on the `must` lines in notice_period.stet, and a test fails if one is removed.
 
 ## What's only tested
 - That the standard period is 10 banking days. The proofs would hold for another number.
-- That other invisible names are refused, and that names in other scripts are accepted. This is
-  tried for every letter and digit, and every character that's unprintable or has no width. Symbols
-  that show as a blank, such as the empty Braille cell, are listed by hand, so one may be missing.
+- That the letter or digit has to be visible, and that those of other scripts are accepted. This is
+  tried for every character. Two letters that show as a blank are listed by hand, so another may be
+  missing.
 - The wording of each failure.
 - That an importer's ban refuses `shortened_period`, and that another package needs a grant for it.
 - That an importer can't forge a `Period`, or call the private module that counts without one.

@@ -24,7 +24,7 @@ pub const standard_banking_days = 10
 
 // The agreement that allows a shortened period.
 pub type Agreement { pub readonly name: Text, pub readonly date: Date }
-  claim not is_blank(@name)
+  claim not is_unnamed(@name)
   claim @name.chars.any(c => unicode.is_letter(c) or unicode.is_digit(c))
 
 // How many banking days of notice a payer is owed. Don't give this a format, such as JSON, or an
@@ -70,7 +70,7 @@ pub restricted fn shortened_period(days: Int, agreement_name: Str, agreement_dat
     fails InvalidPeriod {
   weakens "Payers get less notice than the standard, on your word that the agreement allows it."
 
-  claim succeeds == (0 <= days <= 1 << 56 and not is_blank(agreement_name))
+  claim succeeds == (0 <= days <= 1 << 56 and not is_unnamed(agreement_name))
   claim if fails {
     if 0 <= days <= 1 << 56 { fails :unnamed_agreement } else { fails :out_of_range(days) }
   }
@@ -83,36 +83,31 @@ pub restricted fn shortened_period(days: Int, agreement_name: Str, agreement_dat
   }
 
   count = Size.of(days) else fail :out_of_range(days)
-  if is_blank(agreement_name) { fail :unnamed_agreement }
+  if is_unnamed(agreement_name) { fail :unnamed_agreement }
   Period {
     banking_days: count,
     agreement: Agreement { name: agreement_name, date: agreement_date },
   }
 }
 
-// A name that's only spaces or invisible characters wouldn't lead anyone to the agreement.
-fn is_blank(name: Str) -> Bool {
+// A name with no visible letter or digit, such as the "-" that an export writes for an empty field,
+// wouldn't lead anyone to the agreement.
+fn is_unnamed(name: Str) -> Bool {
   claim if name.is_empty() { result }
   claim if name.chars.all(c => c.is_space() or unicode.is_default_ignorable(c)) { result }
 
   // Without this, the other claims would hold if every name were refused.
-  claim if name.chars.any(c => c is '!'..='~') { not result }
+  claim if name.chars.any(c => c is '0'..='9' | 'A'..='Z' | 'a'..='z') { not result }
 
-  name.chars.all(is_invisible)
+  not name.chars.any(c => (unicode.is_letter(c) or unicode.is_digit(c)) and not is_invisible(c))
 }
 
-fn is_invisible(c: Char) -> Bool {
-  c.is_space()
-    or not unicode.is_printable(c)
-    or unicode.is_default_ignorable(c)
-    or unicode.char_width(c) == 0
-    or is_printed_as_blank(c)
-}
-
-// Unicode gives these a width, but they needn't leave a mark. They're the empty Braille cell, the
-// placeholder for a pasted object, two Egyptian blanks and the musical null notehead.
-fn is_printed_as_blank(c: Char) -> Bool {
-  c is '\u{2800}' | '\u{fffc}' | '\u{13441}' | '\u{13442}' | '\u{1d159}'
+// Some letters leave no mark, such as the Hangul fillers. Unicode doesn't say so of the two
+// Egyptian blanks, so they're listed here.
+fn is_invisible(letter: Char) -> Bool {
+  unicode.is_default_ignorable(letter)
+    or unicode.char_width(letter) == 0
+    or letter is '\u{13441}' | '\u{13442}'
 }
 
 // The last day on which the notice for one due date may go out.

@@ -100,13 +100,13 @@ test "a character that's printed as a blank isn't a name" {
   expect shortened_period(3, blank, date("2026-11-02")) fails :unnamed_agreement
 }
 
-test "punctuation alone isn't a name" {
-  unnamed = each("-", " ?? ", "—", "\u{3164}-")
+test "punctuation or a symbol alone isn't a name" {
+  unnamed = each("-", " ?? ", "—", "\u{3164}-", "\u{2801}")
   expect shortened_period(3, unnamed, date("2026-11-02")) fails :unnamed_agreement
 }
 
-test "one visible character makes a name, in any script" {
-  visible = each("-", "é", "Ж", "ع", "א", "क", "ก", "契", "계", "\u{2801}", "\u{20000}")
+test "one visible letter or digit makes a name, in any script" {
+  visible = each("é", "Ж", "ع", "א", "क", "ก", "契", "계", "٧", "\u{20000}")
   name = "\u{200b} {visible}\n"
   expect shortened_period(3, name, date("2026-11-02")).agreement?.name == name
 }
