@@ -1,19 +1,7 @@
 # Notes
 
 ## Open questions for the owner
-1. **How long is the standard period?** SPEC.md doesn't say. It's 10 banking days, the usual default
-   for UK Direct Debit (`standard_banking_days`). It's fixed in the package, since a caller who
-   could choose the standard could get round the ban on shorter periods.
-2. **May the send day be a weekend or a holiday?** SPEC.md says "the latest day", and not the latest
-   banking day, so it may. It's often a Sunday.
-3. **May an agreement allow 0 banking days?** Yes. Read literally, no day would then be the latest,
-   but payers must be told before each debit, so the send day is the day before the debit.
-4. **Should the ban hold against a false calendar?** It doesn't. A lookup that calls every day a
-   banking day gives a debit on 2027-01-29 just 8 weekdays of notice, with no agreement. The
-   alternative is a floor of 14 calendar days, which is wrong where banks open on Saturdays.
-5. **Do plans use a date such as 9999-12-31 for "not scheduled"?** Each day of lateness is looked
-   up, so a thousand such plans take most of a minute. The alternatives are to stop counting at the
-   debit, or to share the count between plans.
+None.
 
 ## Rules that must always hold
 1. A payer who is told by the send day gets the full period: at least that many banking days lie
@@ -32,6 +20,9 @@
 11. Nobody gets less than the standard period under an agreement dated after their send day.
 
 ## Other rules
+- The standard period is fixed in the package, since a caller who could choose it could get round
+  the ban on shorter periods.
+- An agreement may allow 0 banking days. The send day is then the day before the debit.
 - `shortened_period` accepts a period that isn't shorter than the standard, and keeps its agreement.
 - A number of days that's negative, or above 2^56, fails with `out_of_range`.
 - An agreement's name is kept as it's written, without trimming. Letters and digits are Unicode's

@@ -59,7 +59,7 @@ demo/main.stet is a longer program, with holidays and a shortened period.
 - `send_by` is the latest day before the debit that leaves the period's banking days between the
   two, not counting either. It may be a weekend or a holiday. If you can't send then, send earlier.
 - A plan is late by the banking days after `send_by`, up to and including its own day. The count
-  carries on past the debit.
+  carries on past the debit, however far.
 
 ## The lookup
 It answers `true`, `false`, or `none` for a day that it doesn't know. One that returns a plain
@@ -105,7 +105,8 @@ shortened periods, put this in your package.stet:
       nobody may use billing/notice_period.shortened_period
 
 `nobody may use other opt-outs` bans it too. Even with no ban, another package can only call it if
-you grant that. No ban stops a caller from passing a lookup that counts days when banks are shut.
+you grant that. No ban stops a caller from passing a lookup that counts days when banks are shut,
+and there's no floor in calendar days.
 
 ## What's proved
 These hold for every date and period, and for any lookup of either kind that only computes. One that
