@@ -30,4 +30,15 @@ fn main() {
     longest.deadline.send_by == first and longest.banking_days_late == span,
     "the longest period",
   )
+
+  // The only unknown day is the very last that this plan needs.
+  latest = Plan { due: Date { year: 0, month: 2, day: 1 }, send_on: last }
+  _ = notice_period.check_plan(latest, Period.standard(), day => {
+    if day == last { none } else { is_weekday(day) }
+  }) catch problem {
+    verify(problem == :unknown_day(latest.due, last), "the last unknown day")
+    return
+  }
+
+  panic("a plan that needs an unknown day got an answer")
 }
