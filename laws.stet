@@ -61,7 +61,6 @@ pub proof fn no_lateness_is_a_guess(
   if check_plan(plan, period, lookup) returns answer {
     send_on = plan.send_on.day_number()
     known_days_count_the_same(answer.deadline.send_by.day_number(), send_on + 1, lookup, outcome)
-    known_days_count_the_same(plan.due.day_number() - 1, send_on + 1, lookup, outcome)
   }
 }
 
@@ -134,6 +133,5 @@ pub proof fn a_plan_fails_only_for_a_needed_day(
     }
   }
 
-  no_deadline_is_a_guess(plan.due, period, lookup, outcome)
   a_deadline_fails_only_for_a_needed_day(plan.due, period, lookup, outcome)
 }
