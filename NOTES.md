@@ -6,7 +6,7 @@ None.
 ## Rules that must always hold
 1. A payer who is told by the send day gets the full period: at least that many banking days lie
    between the send day and the debit, not counting either. The notice always precedes the debit.
-2. A collector is never hurried: no later day would give the full period.
+2. A collector is never hurried: no day after a deadline would give the full period.
 3. A due date on a non-banking day moves to the next banking day before anything is counted.
 4. A planned date is flagged exactly when it's too late, with the number of banking days it's late by.
 5. Every due date gets its own answer, in the schedule's order.
@@ -15,9 +15,14 @@ None.
    calendar that it passes. Nor can a package that wasn't granted the opt-out.
 8. An importer can read every part of a result, and can't change any, including its agreement.
 9. No input makes the package panic or loop forever, unless the caller's lookup does.
-10. No answer rests on a guess: it's the same however the lookup's unknown days turn out. A call
+10. No answer rests on a guess: it's the same however either lookup's unknown days turn out. A call
     fails for an unknown day only if it needs that day.
 11. Nobody gets less than the standard period under an agreement dated after their send day.
+12. Every collection can be carried out: its send day serves its debit, which is a banking day and
+    never before the due date. README.md says when a day serves a debit.
+13. Nobody waits needlessly for a collection: no earlier debit is served, and no later day serves
+    this one.
+14. The office's lookup never affects which days count as banking days.
 
 ## Other rules
 - The standard period is fixed in the package, since a caller who could choose it could get round
@@ -31,3 +36,6 @@ None.
   is too long to fit after 0000-01-01. That date isn't needed then, as no send day comes before it.
 - A schedule may be empty or unsorted, and may repeat a date. Today's date plays no part, so a
   deadline may already have passed.
+- A collection's calendar with no banking day on or after the due date fails as having no debit
+  that's served. So does an office that's known never to send from the start day on, even if the
+  payer's lookup ends some time after the usual debit day.
