@@ -38,7 +38,7 @@ pub spec fn between(after: Int, before: Int, is_banking_day: readonly fn(Date) -
   range_list(after + 1, before).count(day => is_banking(day, is_banking_day))
 }
 
-fn look_up(day: DayNumber, is_banking_day: readonly fn(Date) -> Bool?) -> Bool {
+pub fn look_up(day: DayNumber, is_banking_day: readonly fn(Date) -> Bool?) -> Bool {
   is_banking_day(Date.from_day_number(day)) else fail UnknownDay { day }
 }
 

@@ -17,3 +17,9 @@ pub fn knows_2027(day: Date) -> Bool? {
   if day.year != 2027 { return none }
   is_weekday(day) and day != date("2027-12-27") and day != date("2027-12-28")
 }
+
+// The same, and closed over Easter too.
+pub fn england_2027(day: Date) -> Bool? {
+  if day.year != 2027 { return none }
+  is_open_in_england(day)
+}

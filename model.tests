@@ -2,7 +2,7 @@
 
 import time { Date }
 import ./calendars { date }
-import ./notice_period { Period, Plan }
+import ./notice_period { Collection, Period, Plan }
 
 type Offset = Int where -40 <= it <= 40
 type Days = Int where 0 <= it <= 14
@@ -117,4 +117,102 @@ test "a plan is judged by its own deadline" (days: Days, due: Offset, sent: Offs
   expect time.days_between(send_by, checked.deadline.debit) > days
   expect checked.is_late() == (plan.send_on > send_by)
   expect checked.banking_days_late <= max(0, time.days_between(send_by, plan.send_on))
+}
+
+type Near = Int where -15 <= it <= 15
+
+// What a collection is worked out from. The office's calendar is open when it can send, apart from
+// one long closure.
+data Case {
+  payer: Calendar,
+  office: Calendar,
+  closes: Near,
+  closed_for: Days,
+  days: Days,
+  made: Near,
+  due: Near,
+  start: Offset,
+}
+
+fn Case.can_send(self, day: Date) -> Bool {
+  @office.is_open(day) and not day_at(@closes) <= day < day_at(@closes + @closed_for)
+}
+
+fn Case.owed(self, day: Date) -> Int {
+  if @days < 10 and day_at(@made) > day { 10 } else { @days }
+}
+
+fn Case.could_serve(self, day: Date, debit: Date) -> Bool {
+  day_at(@start) <= day < debit and @payer.days_between(day, debit) >= @owed(day)
+}
+
+fn Case.serving_days(self, debit: Date) -> List<Date> {
+  day_at(@start).through(debit).filter(day => @can_send(day) and @could_serve(day, debit))
+}
+
+fn Case.debit(self) -> Date {
+  var day = day_at(@due)
+  while not @payer.is_open(day) or @serving_days(day).is_empty() { day = shifted(day, 1) }
+  day
+}
+
+// Calls the package, with lookups that don't know the given days.
+fn Case.collect(self, payer_unknown: [Date] = [], office_unknown: [Date] = []) -> Collection {
+  notice_period.collection(
+    day_at(@due),
+    notice_period.shortened_period(@days, "Mandate 4471", day_at(@made)),
+    day => if payer_unknown.has(day) { none } else { @payer.is_open(day) },
+    day_at(@start),
+    day => if office_unknown.has(day) { none } else { @can_send(day) },
+  )
+}
+
+test "collections agree with the model" (case: Case) {
+  answer = case.collect()
+  debit = case.debit()
+  usual = case.payer.debit_day(day_at(case.due))
+  expect answer.due == day_at(case.due) and answer.debit == debit
+  expect answer.send_on == case.serving_days(debit).last()
+  expect answer.banking_days_owed == case.owed(answer.send_on)
+  expect answer.delay == case.payer.days_between(usual, shifted(debit, 1))
+  expect answer.is_postponed() == (debit != usual)
+}
+
+// Whether the ticket lets this answer need `day`, from either lookup.
+fn Case.may_need(self, answer: Collection, day: Date) -> Bool {
+  earliest = if answer.is_postponed() { day_at(@start) } else { answer.send_on }
+  (earliest <= day or answer.due <= day) and day <= answer.debit
+}
+
+test "a collection is the same when every day that it can't need is unknown" (case: Case) {
+  answer = case.collect()
+  days = day_at(-60).through(shifted(answer.debit, 30))
+  payer_unknown = days.filter(day => not case.may_need(answer, day))
+  office_unknown =
+    days.filter(day => not case.may_need(answer, day) or not case.could_serve(day, answer.debit))
+  expect case.collect(payer_unknown, office_unknown) == answer
+}
+
+test "a collection gets its true answer, or fails for an unknown day that it needs" (
+  case: Case,
+  payer_hidden: Offset,
+  office_hidden: [Offset; 6],
+) {
+  truth = case.collect()
+  (payer_unknown, office_unknown) = ([day_at(payer_hidden)], office_hidden.map(day_at))
+  answer = case.collect(payer_unknown, office_unknown) catch notice_period.NoCollection(problem) {
+    match problem {
+      :unknown_payer_day(due, day) =>
+        expect due == truth.due and payer_unknown.has(day) and case.may_need(truth, day)
+      :unknown_office_day(due, day) => {
+        expect due == truth.due and office_unknown.has(day) and case.may_need(truth, day)
+        expect case.could_serve(day, truth.debit)
+      }
+      :no_debit_served(_) => panic("every case has a debit that's served")
+    }
+
+    return
+  }
+
+  expect answer == truth
 }

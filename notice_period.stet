@@ -11,12 +11,12 @@ must be proved
 must not panic
 must terminate
 
-part laws
+part collections, laws
 
-import time { Date }
+import time { Date, DayNumber }
 import unicode
 import ./banking_days {
-  UnknownDay, between, first_day, is_banking, is_closed, is_known, knows_between, last_day,
+  UnknownDay, between, first_day, is_banking, is_closed, is_known, knows_between, last_day, look_up,
 }
 
 // This is fixed here, since a caller who could choose the standard could make any period meet it.

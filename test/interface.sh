@@ -16,23 +16,30 @@ must terminate'
 # short period or send day without it. Before you list one below, make sure that it can't.
 expect "$(grep -l '^pub module' *.stet)" notice_period.stet
 
-# Each line is cut off after its name.
-names=$(stet doc --quiet notice_period.stet | sed -e 1d -e 's/ *[({=].*//' | LC_ALL=C sort)
+# Each line is cut off after its name, and the files' headings are left out.
+names=$(stet doc --quiet notice_period.stet |
+  sed -e '/^[a-z_]*\.stet/d' -e '/^$/d' -e 's/ *[({=].*//' | LC_ALL=C sort)
 expect "$names" 'InvalidPeriod is Shown
+NoCollection is Shown
 NoDeadline is Shown
 pub const standard_banking_days
 pub data Plan
 pub fn CheckedPlan.is_late
+pub fn Collection.is_postponed
 pub fn Period.of
 pub fn Period.standard
 pub fn check_plan
 pub fn check_plans
+pub fn collection
+pub fn collections
 pub fn deadline
 pub fn deadlines
 pub restricted fn shortened_period
 pub type Agreement
 pub type CheckedPlan
+pub type Collection
 pub type Deadline
 pub type InvalidPeriod
+pub type NoCollection
 pub type NoDeadline
 pub type Period'
