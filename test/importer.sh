@@ -50,10 +50,13 @@ results="$shortened
   plan = notice_period.Plan { due: $date, send_on: $date }
   checked = notice_period.check_plan(plan, period, _ => true)
   deadline = checked.deadline
+  collection = notice_period.collection($date, period, _ => true, $date, _ => true)
   agreement = deadline.period.agreement else panic(\"no agreement\")"
 fields='agreement.name agreement.date period.banking_days period.agreement
   deadline.due deadline.debit deadline.send_by deadline.period
-  checked.deadline checked.send_on checked.banking_days_late'
+  checked.deadline checked.send_on checked.banking_days_late
+  collection.due collection.debit collection.send_on collection.banking_days_owed
+  collection.delay collection.period'
 
 prints 3 "$results$(printf '; _ = %s' $fields)"
 for field in $fields; do
@@ -66,9 +69,18 @@ for call in "deadline($date" "deadlines([$date]" 'check_plan(plan' 'check_plans(
   _ = notice_period.$call, period, _ => { asked += 1; true })"
 done
 
+counting='_ => { asked += 1; true }'
+for call in "collection($date" "collections([$date]"; do
+  for lookups in "$counting, $date, _ => true" "_ => true, $date, $counting"; do
+    refused capture-edited "$results; var asked = 0
+  _ = notice_period.$call, period, $lookups)"
+  done
+done
+
 for ban in 'billing/notice_period.shortened_period' 'other opt-outs'; do
   printf 'limits\n  nobody may use %s\n' "$ban" | cat unlimited - > package.stet
   prints 10 "period = $standard"
+  prints 10 "period = notice_period.collection($date, $standard, _ => true, $date, _ => true).period"
   refused over-limits "$shortened"
 done
 
