@@ -95,6 +95,37 @@ test "the office needn't know a day that's too late under the standard period" {
   expect summary(answer) == "debit 02-02, send 01-27, 3 owed, delay 2"
 }
 
+test "unknown days are met on the way to the usual debit, then back from it, then forward" {
+  // The office sends on Sunday 01-24 alone, which first serves Monday 02-08.
+  in_order = [
+    ("payer", "01-31"),
+    ("payer", "02-01"),
+    ("payer", "01-29"),
+    ("office", "01-17"),
+    ("office", "01-15"),
+    ("payer", "02-02"),
+    ("office", "01-18"),
+    ("payer", "02-08"),
+    ("office", "01-24"),
+  ]
+
+  unknown = in_order[each(0..in_order.size)..].map(((whose, day)) => (whose, in_2027(day)))
+  (due, start, (whose, first)) = (in_2027("01-30"), in_2027("01-04"), unknown[0])
+  problem: NoCollection = if whose == "payer" {
+    :unknown_payer_day(due, first)
+  } else {
+    :unknown_office_day(due, first)
+  }
+
+  expect collection(
+    due,
+    Period.standard(),
+    day => if unknown.has(("payer", day)) { none } else { is_weekday(day) },
+    start,
+    day => if unknown.has(("office", day)) { none } else { day == in_2027("01-24") },
+  ) fails problem
+}
+
 test "a call fails if no debit is ever served" {
   (due, start, period) = (in_2027("01-29"), in_2027("01-04"), Period.standard())
   problem = NoCollection.no_debit_served(due)
