@@ -2,7 +2,8 @@
 
 A Stet package for collectors of recurring payments, who must tell payers before each debit. Give it
 due dates, a notice period in banking days and the payer's calendar. It returns the last day on
-which each notice may go out, and says which planned send dates are late. It needs no grants.
+which each notice may go out, and says which planned send dates are late. Given your office's
+calendar too, it finds the earliest debit that you can still give notice of. It needs no grants.
 
 Add it to your program, where DIR is this folder:
 
@@ -21,6 +22,8 @@ fn is_banking_day(day: Date) -> Bool? {
   day.weekday() <= 5 and not holidays.has(day)
 }
 
+fn can_send(day: Date) -> Bool { day.weekday() <= 5 }
+
 fn main() {
   due = Date { year: 2027, month: 1, day: 30 }  // A Saturday.
   for deadline in notice_period.deadlines([due], Period.standard(), is_banking_day) {
@@ -33,6 +36,13 @@ fn main() {
     // Prints "banking days late: 2".
     if checked.is_late() { Console.print("banking days late: {checked.banking_days_late}") }
   }
+
+  // The notice was missed. It's now Saturday, and the office only sends on weekdays.
+  today = Date { year: 2027, month: 1, day: 16 }
+  missed = notice_period.collection(due, Period.standard(), is_banking_day, today, can_send)
+
+  // Prints "send on 2027-01-18, debit on 2027-02-02, delay 1".
+  Console.print("send on {missed.send_on}, debit on {missed.debit}, delay {missed.delay}")
 
   next_year = Date { year: 2028, month: 1, day: 4 }
   _ = notice_period.deadline(next_year, Period.standard(), is_banking_day) catch problem {
@@ -51,8 +61,9 @@ demo/main.stet is a longer program, with holidays and a shortened period.
 | `shortened_period(days, name, date)` | A period that an agreement allows. It fails if `days` is negative or the name has no visible letter or digit. |
 | `deadlines(schedule, period, is_banking_day)` | For each due date, its `due`, `debit`, `send_by` and `period`. |
 | `check_plans(plans, period, is_banking_day)` | For each plan, its `deadline`, `send_on`, `is_late()` and `banking_days_late`. |
+| `collections(schedule, period, is_banking_day, start, can_send)` | For each due date, its `due`, `debit`, `send_on`, `banking_days_owed`, `delay`, `is_postponed()` and `period`. |
 
-`deadline` and `check_plan` do the same for a single date or plan.
+`deadline`, `check_plan` and `collection` do the same for a single date or plan.
 
 ## How days are counted
 - A due date on a non-banking day first moves to the next banking day, the `debit` day.
@@ -74,8 +85,8 @@ A million due dates with the standard period take under a second on a simple cal
 that's to be sent on 9999-12-31 takes about 50 ms, if the lookup answers for every day until then.
 
 ## When there's no answer
-A call fails with a `NoDeadline`, whose `due` is the due date as you gave it. A list fails at its
-first due date or plan that has no answer.
+A deadline or a plan fails with a `NoDeadline`, whose `due` is the due date as you gave it. A list
+fails at its first due date or plan that has no answer.
 
 | Case | Why |
 |-|-|
@@ -86,6 +97,38 @@ first due date or plan that has no answer.
 A failure to find the send day comes first, then one for the agreement, and then one for an unknown
 day in counting lateness.
 
+## Collections
+A deadline may already have passed, or fall on a day when your office is shut. A collection says
+what you can still do. `start` is the first day on which a notice can go out, and may be after the
+due date. `can_send` is the office's lookup. It answers as the payer's does, and has no effect on
+which days are banking days.
+
+A notice is owed the period's banking days, or the standard if the period is below that and its
+agreement is dated after the notice's day. A day *serves* a debit if the office can send on it, it's
+on or after `start` and before the debit, and the days owed lie between the two, not counting either.
+- `debit` is the earliest banking day, on or after the due date, that some day serves. That may
+  mean waiting for the agreement's date.
+- `send_on` is the latest day that serves it, and `banking_days_owed` is what's owed on that day.
+  Under a shortened period, an earlier day may be before the agreement, and so not serve.
+- `delay` counts the banking days after the usual debit day, up to and including `debit`. The usual
+  one is the first banking day on or after the due date. `is_postponed()` is whether they differ.
+- `period` is the one that you gave, with its agreement, even where the standard was owed.
+
+Each due date is worked out alone, so two may share a debit day. A schedule fails at its first due
+date that has no answer, with a `NoCollection`, whose `due` is the due date as you gave it.
+
+| Case | Why |
+|-|-|
+| `no_debit_served(due)` | No debit up to 9999-12-31 is served. |
+| `unknown_payer_day(due, day)`, `unknown_office_day(due, day)` | That lookup doesn't know a needed day. `day` is the first one met, going forward from the due date to the usual debit day, then back from it, and then forward through the later debits. For each debit, the latest day that could serve it comes first. |
+
+No day after the debit is needed. A kept debit needs no day before both `send_on` and the due date,
+and a postponed one none before both `start` and the due date. The office may be asked about a day
+that couldn't serve anyway, but needn't know it.
+
+A million collections with the standard period take under a second on simple calendars, if they're
+kept or put off by a few weeks. A search that runs on to 9999-12-31 takes about 50 ms.
+
 ## Shortened periods
 A period below the standard can only come from `shortened_period`, which is marked as an opt-out:
 
@@ -93,9 +136,10 @@ A period below the standard can only come from `shortened_period`, which is mark
 period = notice_period.shortened_period(3, "Mandate 4471", Date { year: 2026, month: 11, day: 2 })
 ```
 
-Each deadline then has that `name` and `date` in `period.agreement`. If the period is below the
-standard, a due date fails when the agreement is dated after its `send_by`, and so does a plan for
-it. The same day is fine, and a plan's own day isn't compared with the agreement.
+Each result then has that `name` and `date` in `period.agreement`. If the period is below the
+standard, a deadline fails when the agreement is dated after its `send_by`, and so does a plan for
+it. The same day is fine, and a plan's own day isn't compared with the agreement. A collection
+doesn't fail for that, but is owed the standard until the agreement's date.
 
 The name needs at least one visible letter or digit, in any script, so "-" is refused as unnamed.
 "N/A" passes, since the package can't know whether an agreement exists, or what it allows. To ban
@@ -112,20 +156,25 @@ and there's no floor in calendar days.
 These hold for every date and period, and for any lookup of either kind that only computes. One that
 reads a file or the clock, or logs, is allowed but isn't covered. "Banking day" means whatever your
 lookup says, and the proofs rely on Stet's own dates and Unicode tables.
-- The debit day is the first banking day on or after the due date.
+- A deadline's debit day is the first banking day on or after the due date.
 - A notice sent on `send_by` or earlier precedes the debit and gives the whole period. One sent on
   any later day doesn't.
 - A plan is flagged exactly when it's after `send_by`, with the count described above. If it's
   before the debit, that's how many banking days of notice the payer would lose.
-- No answer rests on a guess: it's the same however the unknown days turn out. A call that fails for
-  an unknown day names the first one met, and any answer that it could have had needs that day.
-- Every due date and plan gets its own answer, in order. A call fails only for a reason in the table
-  above. The failure says which, and names the first such due date as you gave it.
+- No answer rests on a guess: it's the same however either lookup's unknown days turn out. A call
+  that fails for an unknown day names one that any answer it could have had needs. For a deadline or
+  a plan, that's the first one met.
+- Every collection can be carried out: `send_on` serves its debit, which is a banking day and never
+  before the due date. No earlier debit is served, and no later day serves this one.
+- A collection's days owed, delay and `is_postponed()` are as described above.
+- Every due date and plan gets its own answer, in order. A call fails only for a reason in the
+  tables above. The failure says which, and names the first such due date as you gave it.
 - A period is refused only if its days are negative or above 2^56, if it's below the standard and
   comes from `Period.of`, or if its agreement counts as unnamed.
 - Every period below the standard has an agreement, with the name and date that were given, and
   every result carries the period that it was asked for.
-- No result has a period below the standard under an agreement dated after its `send_by`.
+- No deadline has a period below the standard under an agreement dated after its `send_by`, and no
+  collection is owed less than the standard under one dated after its `send_on`.
 - Every agreement's name has a letter or a digit, and none is only spaces and characters which
   Unicode marks as ignorable. A name with an ASCII letter or digit in it is always accepted.
 - The package doesn't panic or loop forever, unless your lookup does or memory runs out. This rests
@@ -137,6 +186,7 @@ lookup says, and the proofs rely on Stet's own dates and Unicode tables.
   tried for every character. Two letters that show as a blank are listed by hand, so another may be
   missing.
 - The wording of each failure.
+- Which unknown day a collection's failure names, when it needs several.
 - That an importer's ban refuses `shortened_period`, and that another package needs a grant for it.
 - That an importer can't forge a `Period`, or call the private module that counts without one.
 - That nothing else is public. A new call, constant, format or module fails test/interface.sh until
