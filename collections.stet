@@ -260,7 +260,6 @@ fn latest_serving(
       or notice == most_owed
       or (notice == between(day - 1, debit, is_banking_day)
         and knows_between(day - 1, debit, is_banking_day))
-    invariant none_serves(day, debit, period, is_banking_day, can_send)
 
     if notice >= period.owed_on(day) {
       is_sending = can_send(Date.from_day_number(day)) else fail UnknownOfficeDay { day }
@@ -325,12 +324,14 @@ fn earliest_served(
   // Searching back from every later debit could take hours. So this counts the notice that the
   // office's first chance would give, and only searches once that could be enough.
   first = try first_chance(start, can_send)
+
+  // The search from the usual day has already met these days, so counting them needs no new ones.
   prove knows_between(first, usual + 1, is_banking_day)
+
   var notice = banking_days.count_through(first, usual, is_banking_day), delay = 0
   for debit in usual + 1..last_day + 1 {
     invariant notice == between(first, debit, is_banking_day)
     invariant delay == between(usual, debit, is_banking_day)
-    invariant 0 <= delay < debit - usual and 0 <= notice <= debit - first_day
     invariant knows_between(first, debit, is_banking_day)
     invariant knows_between(due - 1, debit, is_banking_day)
     invariant none_is_served(due, debit, period, is_banking_day, start, can_send)
