@@ -105,7 +105,8 @@ which days are banking days.
 
 A notice is owed the period's banking days, or the standard if the period is below that and its
 agreement is dated after the notice's day. A day *serves* a debit if the office can send on it, it's
-on or after `start` and before the debit, and the days owed lie between the two, not counting either.
+on or after `start` and before the debit, and the days owed lie between the two, not counting
+either.
 - `debit` is the earliest banking day, on or after the due date, that some day serves. That may
   mean waiting for the agreement's date.
 - `send_on` is the latest day that serves it, and `banking_days_owed` is what's owed on that day.
@@ -161,9 +162,9 @@ lookup says, and the proofs rely on Stet's own dates and Unicode tables.
   any later day doesn't.
 - A plan is flagged exactly when it's after `send_by`, with the count described above. If it's
   before the debit, that's how many banking days of notice the payer would lose.
-- No answer rests on a guess: it's the same however either lookup's unknown days turn out. A call
-  that fails for an unknown day names one that any answer it could have had needs. For a deadline or
-  a plan, that's the first one met.
+- No answer rests on a guess: it's the same however either lookup's unknown days turn out. If a
+  call fails for an unknown day, any answer that it could have had needs that day. For a deadline or
+  a plan, it's the first one met.
 - Every collection can be carried out: `send_on` serves its debit, which is a banking day and never
   before the due date. No earlier debit is served, and no later day serves this one.
 - A collection's days owed, delay and `is_postponed()` are as described above.

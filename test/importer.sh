@@ -80,7 +80,8 @@ done
 for ban in 'billing/notice_period.shortened_period' 'other opt-outs'; do
   printf 'limits\n  nobody may use %s\n' "$ban" | cat unlimited - > package.stet
   prints 10 "period = $standard"
-  prints 10 "period = notice_period.collection($date, $standard, _ => true, $date, _ => true).period"
+  prints 10 "found = notice_period.collection($date, $standard, _ => true, $date, _ => true)
+  period = found.period"
   refused over-limits "$shortened"
 done
 
