@@ -1,7 +1,13 @@
 # Notes
 
 ## Open questions for the owner
-None.
+1. Going back by spare days can reach a day before a shortened period's agreement, which is owed the
+   standard. Take 3 days agreed on 2027-01-22, due 01-29 and send 01-25. Two spare days give 01-21,
+   with only 5 banking days of notice, against rule 11. So there the aim day is 01-22, with 1 spare
+   day. Is that what you want?
+2. Seven spare days there give 01-14, which has the full standard period, so it's the aim day, as
+   you asked. But a notice that then slips to 01-15 has to wait for 01-22. Should the aim day stop
+   at the agreement's date there too, so that every spare day can be used?
 
 ## Rules that must always hold
 1. A payer who is told by the send day gets the full period: at least that many banking days lie
@@ -17,19 +23,22 @@ None.
 9. No input makes the package panic or loop forever, unless the caller's lookup does.
 10. No answer rests on a guess: it's the same however either lookup's unknown days turn out. A call
     fails for an unknown day only if it needs that day.
-11. Nobody gets less than the standard period under an agreement dated after their send day.
+11. Nobody gets less than the standard period under an agreement dated after their send day. That
+    goes for a notice that's sent on the aim day too, so the aim day always serves the debit.
 12. Every collection can be carried out: its send day serves its debit, which is a banking day and
     never before the due date. README.md says when a day serves a debit.
 13. Nobody waits needlessly for a collection: no earlier debit is served, and no later day serves
     this one.
 14. The office's lookup never affects which days count as banking days.
+15. The office can send on the aim day, which is never before the start day or after the send day.
+16. Asking for spare days never changes a collection's debit day, send day or delay.
 
 ## Other rules
 - The standard period is fixed in the package, since a caller who could choose it could get round
   the ban on shorter periods.
 - An agreement may allow 0 banking days. The send day is then the day before the debit.
 - `shortened_period` accepts a period that isn't shorter than the standard, and keeps its agreement.
-- A number of days that's negative, or above 2^56, fails with `out_of_range`.
+- A period's number of days that's negative, or above 2^56, fails with `out_of_range`.
 - An agreement's name is kept as it's written, without trimming. Letters and digits are Unicode's
   letters and decimal digits, so other numerals, such as "½", "①" or "Ⅷ", aren't a name alone.
 - An unknown day that's met on the way back from the debit is reported at once, even if the period
@@ -39,3 +48,5 @@ None.
 - A collection's calendar with no banking day on or after the due date fails as having no debit
   that's served. So does an office that's known never to send from the start day on, even if the
   payer's lookup ends some time after the usual debit day.
+- Spare days have no upper limit. A negative number is refused before either lookup is asked, even
+  for an empty schedule.
