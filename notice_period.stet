@@ -11,7 +11,7 @@ must be proved
 must not panic
 must terminate
 
-part collections, laws, collection_laws
+part collections, aims, laws, collection_laws
 
 import time { Date, DayNumber }
 import unicode

@@ -20,14 +20,17 @@ expect "$(grep -l '^pub module' *.stet)" notice_period.stet
 names=$(stet doc --quiet notice_period.stet |
   sed -e '/^[a-z_]*\.stet/d' -e '/^$/d' -e 's/ *[({=].*//' | LC_ALL=C sort)
 expect "$names" 'InvalidPeriod is Shown
+NegativeSpareDays is Shown
 NoCollection is Shown
 NoDeadline is Shown
 pub const standard_banking_days
+pub data NegativeSpareDays
 pub data Plan
 pub fn CheckedPlan.is_late
 pub fn Collection.is_postponed
 pub fn Period.of
 pub fn Period.standard
+pub fn aimed_collection
 pub fn check_plan
 pub fn check_plans
 pub fn collection
@@ -36,6 +39,7 @@ pub fn deadline
 pub fn deadlines
 pub restricted fn shortened_period
 pub type Agreement
+pub type AimedCollection
 pub type CheckedPlan
 pub type Collection
 pub type Deadline
