@@ -7,7 +7,7 @@ part of notice_period
 // since an importer's pattern that lists all of those would then stop compiling.
 pub type AimedCollection {
   pub readonly collection: Collection,  // The same as with no spare days.
-  pub readonly aim_on: Date,
+  pub readonly aim_on: Date,            // It serves the debit, as the send day does.
 
   // The days on which the office can send, from `aim_on` until just before the send day. There may
   // be fewer than were asked for.
@@ -23,22 +23,32 @@ NegativeSpareDays is Shown {
 
 data Aim { day: DayNumber, spare_days: Size }
 
-// Goes back from `send_on` by `wanted` days on which the office can send, or by all that there are
-// from `start` on.
-fn go_back(
-  send_on: DayNumber,
+// Returns the earliest day that serves the debit, and is at most `wanted` of the office's days
+// before the send day.
+fn find_aim(
+  found: Collection,
   wanted: Int,
+  is_banking_day: readonly fn(Date) -> Bool?,
   start: DayNumber,
   can_send: readonly fn(Date) -> Bool?,
 ) -> Aim {
-  var aim = Aim { day: send_on, spare_days: 0 }
+  (send_on, debit) = (found.send_on.day_number(), found.debit.day_number())
+  var furthest = Aim { day: send_on, spare_days: 0 }
+  var safe = furthest  // The furthest that's owed no more than the send day is, and so must serve.
   for day in reverse start..send_on {
-    if aim.spare_days >= wanted { break }
+    if furthest.spare_days >= wanted { break }
     is_sending = can_send(Date.from_day_number(day)) else fail UnknownOfficeDay { day }
-    if is_sending { aim = Aim { day, spare_days: aim.spare_days + 1 } }
+    if not is_sending { continue }
+    furthest = Aim { day, spare_days: furthest.spare_days + 1 }
+    if found.period.owed_on(day) <= found.banking_days_owed { safe = furthest }
   }
 
-  aim
+  if furthest == safe { return safe }
+
+  // It's before the agreement, and so is owed the standard. If it doesn't give that, nor does any
+  // later day before the agreement.
+  owed = found.period.owed_on(furthest.day)
+  if banking_days.has_between(furthest.day, debit, owed, is_banking_day) { furthest } else { safe }
 }
 
 // Returns the collection for one due date, and a day to aim for that leaves up to `spare_days`.
@@ -53,9 +63,13 @@ pub fn aimed_collection(
   if spare_days < 0 { fail NegativeSpareDays { days: spare_days } }
   found = collection(due, period, is_banking_day, start, can_send)
   aim = {
-    go_back(found.send_on.day_number(), spare_days, start.day_number(), can_send)
-  } catch UnknownOfficeDay { day } {
-    fail NoCollection.unknown_office_day(due, Date.from_day_number(day))
+    find_aim(found, spare_days, is_banking_day, start.day_number(), can_send)
+  } catch problem {
+    match problem {
+      UnknownDay { day } => fail NoCollection.unknown_payer_day(due, Date.from_day_number(day))
+      UnknownOfficeDay { day } =>
+        fail NoCollection.unknown_office_day(due, Date.from_day_number(day))
+    }
   }
 
   AimedCollection {

@@ -1,10 +1,12 @@
 import time { Date }
 import ./calendars { date, england_2027, is_weekday }
 import ./notice_period {
-  AimedCollection, NegativeSpareDays, NoCollection, Period, aimed_collection,
+  AimedCollection, NegativeSpareDays, NoCollection, Period, aimed_collection, shortened_period,
 }
 
 fn in_2027(day: Str) -> Date { date("2027-{day}") }
+
+fn agreed(days: Int, made: Str) -> Period { shortened_period(days, "Mandate 4471", date(made)) }
 
 fn summary(answer: AimedCollection) -> Text {
   found = answer.collection
@@ -81,4 +83,53 @@ test "a due date with no collection fails as it does without spare days" {
     in_2027("12-31"),
     date("2028-01-01"),
   )
+}
+
+test "the aim day stops at the agreement's date, unless it gives the standard period" {
+  // 01-14 is the last day that gives the standard.
+  (asked, expected) = each(
+    (1, "aim 01-22, gets 1"),
+    (2, "aim 01-22, gets 1"),
+    (6, "aim 01-22, gets 1"),
+    (7, "aim 01-14, gets 7"),
+    (99, "aim 01-04, gets 15"),
+  )
+
+  expect aim("01-29", "01-04", asked, agreed(3, "2027-01-22"))
+    == "debit 01-29, send 01-25, delay 0, {expected}"
+}
+
+test "a debit that waits for the agreement has no spare days" {
+  expect aim("01-29", "01-20", 2, agreed(3, "2027-01-27"))
+    == "debit 02-02, send 01-27, delay 2, aim 01-27, gets 0"
+}
+
+test "an agreement's date doesn't matter if the send day is owed the standard or more" {
+  expect aim("01-29", "01-04", 2, agreed(3, "2099-01-01"))
+    == "debit 01-29, send 01-14, delay 0, aim 01-12, gets 2"
+  expect aim("01-29", "01-04", 2, agreed(12, "2027-01-12"))
+    == "debit 01-29, send 01-12, delay 0, aim 01-08, gets 2"
+}
+
+test "before the agreement, the payer's unknown days are needed just if they decide the aim day" {
+  // The payer's calendar knows nine banking days before 01-14, and eleven before 01-18.
+  (start, period) = (date("2026-12-01"), agreed(3, "2027-01-07"))
+  (thursday, monday) = (in_2027("01-14"), in_2027("01-18"))
+  expect summary(aimed_collection(thursday, period, england_2027, start, is_weekday, 6))
+    == "debit 01-14, send 01-08, delay 0, aim 01-07, gets 1"
+  expect aimed_collection(
+    thursday,
+    period,
+    england_2027,
+    start,
+    is_weekday,
+    7,
+  ) fails NoCollection.unknown_payer_day(thursday, date("2026-12-31"))
+  expect summary(aimed_collection(monday, period, england_2027, start, is_weekday, 99))
+    == "debit 01-18, send 01-12, delay 0, aim 2026-12-01, gets 30"
+
+  // Even if 2026-12-31 and 12-30 were banking days, there'd be only eight before 01-11.
+  expect summary(
+    aimed_collection(in_2027("01-11"), agreed(3, "2027-01-04"), england_2027, start, is_weekday, 5)
+  ) == "debit 01-11, send 01-05, delay 0, aim 01-04, gets 1"
 }

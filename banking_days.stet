@@ -1,6 +1,6 @@
 // Counts and finds banking days. A day here is an integer, counted from 1970-01-01, so that the
 // rules can be stated exactly. A search gives none if it runs out of dates, at the year 0 or 9999.
-// Each function asks only about the days that it needs, and fails at the first that's unknown.
+// A function fails only for an unknown day that it needs, and names the first that it met.
 
 import time { Date, DayNumber }
 
@@ -129,4 +129,26 @@ pub fn count_through(
   }
 
   counted
+}
+
+// Whether `required` banking days lie between two days, not counting either end. It fails only if
+// that turns on unknown days, and then with the latest of them.
+pub fn has_between(
+  after: DayNumber,
+  before: DayNumber,
+  required: Size,
+  is_banking_day: readonly fn(Date) -> Bool?,
+) -> Bool {
+  var certain = 0, possible = 0
+  var unknown: DayNumber? = none
+  for day in reverse after + 1..before {
+    if certain >= required { return true }
+    answer = is_banking_day(Date.from_day_number(day))
+    if answer == true { certain += 1 }
+    if answer != false { possible += 1 }
+    if answer is none and unknown is none { unknown = day }
+  }
+
+  if certain < required <= possible and unknown is some(day) { fail UnknownDay { day } }
+  certain >= required
 }

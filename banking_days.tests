@@ -1,4 +1,4 @@
-import ./calendars { date, is_open_in_england, is_weekday }
+import ./calendars { date, is_open_in_england, is_weekday, knows_2027 }
 
 fn day(text: Str) -> DayNumber { date(text).day_number() }
 
@@ -31,4 +31,15 @@ test "a count leaves out its first day and includes its last" {
   expect count_through(monday, monday, is_weekday) == 0
   expect count_through(monday, day("2027-01-04"), is_weekday) == 0
   expect count_through(last_day - 2, last_day, _ => true) == 2
+}
+
+test "unknown days only matter to a least count if they could tip it" {
+  // There are four banking days between these, and two unknown ones.
+  (after, before) = (day("2026-12-29"), day("2027-01-07"))
+  expect has_between(after, before, each(0..=4), knows_2027)
+  expect has_between(after, before, each(5, 6), knows_2027) fails UnknownDay {
+    day: day("2026-12-31"),
+  }
+
+  expect not has_between(after, before, 7, knows_2027)
 }
