@@ -78,3 +78,16 @@ pub fn aimed_collection(
     spare_days: aim.spare_days,
   }
 }
+
+// Returns a collection and a day to aim for, for each due date, in the same order.
+pub fn aimed_collections(
+  schedule: [Date],
+  period: Period,
+  is_banking_day: readonly fn(Date) -> Bool?,
+  start: Date,
+  can_send: readonly fn(Date) -> Bool?,
+  spare_days: Int,
+) -> List<AimedCollection> fails NoCollection | NegativeSpareDays {
+  if spare_days < 0 { fail NegativeSpareDays { days: spare_days } }
+  schedule.map(due => aimed_collection(due, period, is_banking_day, start, can_send, spare_days))
+}

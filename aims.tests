@@ -1,7 +1,8 @@
 import time { Date }
 import ./calendars { date, england_2027, is_weekday }
 import ./notice_period {
-  AimedCollection, NegativeSpareDays, NoCollection, Period, aimed_collection, shortened_period,
+  AimedCollection, NegativeSpareDays, NoCollection, Period, aimed_collection, aimed_collections,
+  shortened_period,
 }
 
 fn in_2027(day: Str) -> Date { date("2027-{day}") }
@@ -132,4 +133,38 @@ test "before the agreement, the payer's unknown days are needed just if they dec
   expect summary(
     aimed_collection(in_2027("01-11"), agreed(3, "2027-01-04"), england_2027, start, is_weekday, 5)
   ) == "debit 01-11, send 01-05, delay 0, aim 01-04, gets 1"
+}
+
+test "a schedule keeps its order, and each answer names the agreement" {
+  (schedule, period) = (["02-26", "01-11"].map(in_2027), agreed(3, "2026-11-02"))
+  answers = aimed_collections(schedule, period, england_2027, in_2027("01-04"), is_weekday, 2)
+  expect answers.map(summary) == [
+    "debit 02-26, send 02-22, delay 0, aim 02-18, gets 2",
+    "debit 01-11, send 01-05, delay 0, aim 01-04, gets 1",
+  ]
+
+  for answer in answers {
+    expect answer.collection.period.agreement?.name == "Mandate 4471"
+  }
+}
+
+test "a schedule fails at its first due date that has no aim day or no collection" {
+  (due, unknown) = (in_2027("01-29"), in_2027("01-12"))
+  schedule = [in_2027("02-26"), due, date("2028-01-04")]
+  expect aimed_collections(schedule, Period.standard(), england_2027, in_2027("01-04"), day => {
+    if day == unknown { none } else { is_weekday(day) }
+  }, 2) fails NoCollection.unknown_office_day(due, unknown)
+}
+
+test "even an empty schedule is refused a negative number of spare days" {
+  (period, start) = (Period.standard(), in_2027("01-04"))
+  expect aimed_collections([], period, england_2027, start, is_weekday, 0).is_empty()
+  expect aimed_collections(
+    [],
+    period,
+    england_2027,
+    start,
+    is_weekday,
+    -1,
+  ) fails NegativeSpareDays { days: -1 }
 }

@@ -31,6 +31,7 @@ pub fn Collection.is_postponed
 pub fn Period.of
 pub fn Period.standard
 pub fn aimed_collection
+pub fn aimed_collections
 pub fn check_plan
 pub fn check_plans
 pub fn collection
