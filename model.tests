@@ -2,7 +2,7 @@
 
 import time { Date }
 import ./calendars { date }
-import ./notice_period { Collection, Period, Plan }
+import ./notice_period { AimedCollection, Collection, NoCollection, Period, Plan }
 
 type Offset = Int where -40 <= it <= 40
 type Days = Int where 0 <= it <= 14
@@ -200,7 +200,7 @@ test "a collection gets its true answer, or fails for an unknown day that it nee
 ) {
   truth = case.collect()
   (payer_unknown, office_unknown) = ([day_at(payer_hidden)], office_hidden.map(day_at))
-  answer = case.collect(payer_unknown, office_unknown) catch notice_period.NoCollection(problem) {
+  answer = case.collect(payer_unknown, office_unknown) catch NoCollection(problem) {
     match problem {
       :unknown_payer_day(due, day) =>
         expect due == truth.due and payer_unknown.has(day) and case.may_need(truth, day)
@@ -215,4 +215,92 @@ test "a collection gets its true answer, or fails for an unknown day that it nee
   }
 
   expect answer == truth
+}
+
+type Spare = Int where 0 <= it <= 20
+
+// The days that the office goes back by, latest first, if no agreement stops it.
+fn Case.days_back(self, send_on: Date, asked: Spare) -> List<Date> {
+  earlier = day_at(@start).through(send_on).filter(day => day != send_on and @can_send(day))
+  copy earlier.reversed().first_items(asked)
+}
+
+fn Case.aim(
+  self,
+  asked: Spare,
+  payer_unknown: [Date] = [],
+  office_unknown: [Date] = [],
+) -> AimedCollection {
+  notice_period.aimed_collection(
+    day_at(@due),
+    notice_period.shortened_period(@days, "Mandate 4471", day_at(@made)),
+    day => if payer_unknown.has(day) { none } else { @payer.is_open(day) },
+    day_at(@start),
+    day => if office_unknown.has(day) { none } else { @can_send(day) },
+    asked,
+  )
+}
+
+// Few cases have an agreement that's dated just before the send day, so this moves it there.
+fn Case.agreed_lately(self) -> Case {
+  early = Case { ..self, days: @days % 10, made: -15, start: -40 }
+  made = time.days_between(day_at(0), early.collect().send_on) - 1
+  Case { ..early, made: made.clamp(-15, 15) }
+}
+
+test "aim days agree with the model" (drawn: Case, asked: Spare) {
+  case = each(drawn, drawn.agreed_lately())
+  answer = case.aim(asked)
+  expect answer.collection == case.collect()
+
+  (send_on, debit) = (answer.collection.send_on, answer.collection.debit)
+  var back = case.days_back(send_on, asked)
+  while back.last() is some(day) and not case.could_serve(day, debit) { _ = back.pop() }
+  expect answer.aim_on == (back.last() else send_on) and answer.spare_days == back.size
+}
+
+test "an aim day fails for the first unknown office day on the way back, and for no other" (
+  drawn: Case,
+  asked: Spare,
+  hidden: [Spare; 2],
+) {
+  case = each(drawn, drawn.agreed_lately())
+  truth = case.aim(asked)
+  (due, send_on) = (truth.collection.due, truth.collection.send_on)
+
+  // A postponed collection may need the earlier days itself.
+  if truth.collection.is_postponed() { return }
+
+  back = case.days_back(send_on, asked)
+  earliest = if back.size < asked { day_at(case.start) } else { back.last() else send_on }
+  unknown = hidden.map(days => shifted(send_on, -1 - days))
+  if unknown.filter(day => day >= earliest).max() is some(first) {
+    expect case.aim(asked, [], unknown) fails NoCollection.unknown_office_day(due, first)
+  } else {
+    expect case.aim(asked, [], unknown) == truth
+  }
+}
+
+test "an aim day fails for an unknown payer's day just if that day decides it" (
+  drawn: Case,
+  asked: Spare,
+  hidden: Spare,
+) {
+  case = drawn.agreed_lately()
+  found = case.collect()
+  unknown = shifted(found.send_on, -hidden)
+
+  // The day mustn't be one that the collection itself needs, or that's closed either way.
+  if found.is_postponed() or unknown >= found.due { return }
+  if case.payer.has_weekends and unknown.weekday() > 5 { return }
+  offset = Offset.of(time.days_between(day_at(0), unknown)) else return
+
+  others = case.payer.holidays.filter(holiday => holiday != offset)
+  if_open = Case { ..case, payer: Calendar { ..case.payer, holidays: others } }
+  if_closed = Case { ..case, payer: Calendar { ..case.payer, holidays: others + [offset] } }
+  if if_open.aim(asked) == if_closed.aim(asked) {
+    expect case.aim(asked, [unknown]) == if_open.aim(asked)
+  } else {
+    expect case.aim(asked, [unknown]) fails NoCollection.unknown_payer_day(found.due, unknown)
+  }
 }
