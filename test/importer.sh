@@ -51,12 +51,14 @@ results="$shortened
   checked = notice_period.check_plan(plan, period, _ => true)
   deadline = checked.deadline
   collection = notice_period.collection($date, period, _ => true, $date, _ => true)
+  aimed = notice_period.aimed_collection($date, period, _ => true, $date, _ => true, 2)
   agreement = deadline.period.agreement else panic(\"no agreement\")"
 fields='agreement.name agreement.date period.banking_days period.agreement
   deadline.due deadline.debit deadline.send_by deadline.period
   checked.deadline checked.send_on checked.banking_days_late
   collection.due collection.debit collection.send_on collection.banking_days_owed
-  collection.delay collection.period'
+  collection.delay collection.period
+  aimed.collection aimed.aim_on aimed.spare_days'
 
 prints 3 "$results$(printf '; _ = %s' $fields)"
 for field in $fields; do
@@ -77,11 +79,30 @@ for call in "collection($date" "collections([$date]"; do
   done
 done
 
+for call in "aimed_collection($date" "aimed_collections([$date]"; do
+  for lookups in "$counting, $date, _ => true" "_ => true, $date, $counting"; do
+    refused capture-edited "$results; var asked = 0
+  _ = notice_period.$call, period, $lookups, 2)"
+  done
+done
+
+# A program that asks for no spare days may list every field of a collection, and every failure.
+prints 10 "found = notice_period.collection($date, $standard, _ => true, $date, _ => true) catch e {
+    match e {
+      :no_debit_served(_) | :unknown_payer_day(_, _) | :unknown_office_day(_, _) => return
+    }
+  }
+  notice_period.Collection {
+    due: _, debit: _, send_on: _, banking_days_owed: _, delay: _, period,
+  } = found"
+
 for ban in 'billing/notice_period.shortened_period' 'other opt-outs'; do
   printf 'limits\n  nobody may use %s\n' "$ban" | cat unlimited - > package.stet
   prints 10 "period = $standard"
   prints 10 "found = notice_period.collection($date, $standard, _ => true, $date, _ => true)
   period = found.period"
+  prints 10 "one = notice_period.aimed_collection($date, $standard, _ => true, $date, _ => true, 2)
+  period = one.collection.period"
   refused over-limits "$shortened"
 done
 
