@@ -13,12 +13,123 @@ pub type AimedCollection {
   // be fewer than were asked for.
   pub readonly spare_days: Size,
 }
+  // Whatever makes an AimedCollection, aiming early never makes a notice late.
+  claim @spare_days <= @collection.send_on.day_number() - @aim_on.day_number()
+  claim (@spare_days == 0) == (@aim_on == @collection.send_on)
 
 // This isn't a case of NoCollection, so that a caller who asks for no spare days needn't handle it.
 pub data NegativeSpareDays { days: Int }
 
 NegativeSpareDays is Shown {
   fn text(self) -> Text { "a collection can't have {@days} spare days" }
+}
+
+// The number of days on which the office is known to send, from `day` until just before `send_on`.
+pub spec fn days_to_spare(day: Int, send_on: Int, can_send: readonly fn(Date) -> Bool?) -> Int {
+  between(day - 1, send_on, can_send)
+}
+
+// Whether the office is known to get to `day`, by going back from `send_on` by `wanted` days on
+// which it can send, or by all that there are from `start` on.
+pub spec fn goes_back_to(
+  day: Int,
+  send_on: Int,
+  wanted: Int,
+  start: Int,
+  can_send: readonly fn(Date) -> Bool?,
+) -> Bool {
+  got = days_to_spare(day, send_on, can_send)
+  start <= day <= send_on
+    and office_answer(day, can_send) == true
+    and knows_between(day - 1, send_on, can_send)
+    and got <= wanted
+    and (got == wanted or every earlier in start..day { office_answer(earlier, can_send) == false })
+}
+
+// Whether a notice that's sent on `day` gives less than is owed, whatever the unknown days are.
+pub spec fn falls_short(
+  day: Int,
+  found: Collection,
+  is_banking_day: readonly fn(Date) -> Bool?,
+) -> Bool {
+  most_between(day, found.debit.day_number(), is_banking_day) < days_owed(found.period, day)
+}
+
+// Whether `aim_on` is the earliest day that serves the debit, of those that the office goes back
+// by.
+pub spec fn is_aim(
+  aim_on: Int,
+  spare_days: Int,
+  found: Collection,
+  wanted: Int,
+  is_banking_day: readonly fn(Date) -> Bool?,
+  start: Int,
+  can_send: readonly fn(Date) -> Bool?,
+) -> Bool {
+  send_on = found.send_on.day_number()
+  office_answer(aim_on, can_send) == true
+    and gives_notice(aim_on, found.debit.day_number(), found.period, is_banking_day)
+    and spare_days == days_to_spare(aim_on, send_on, can_send)
+    and aim_on <= send_on
+    and any furthest in start..=aim_on {
+      goes_back_to(furthest, send_on, wanted, start, can_send) and every day in furthest..aim_on {
+        office_answer(day, can_send) == false or falls_short(day, found, is_banking_day)
+      }
+    }
+}
+
+// Whether `day` is the first on the way back that the office's lookup doesn't know.
+pub spec fn office_hides_aim(
+  day: Int,
+  send_on: Int,
+  wanted: Int,
+  start: Int,
+  can_send: readonly fn(Date) -> Bool?,
+) -> Bool {
+  start <= day < send_on
+    and office_answer(day, can_send) is none
+    and knows_between(day, send_on, can_send)
+    and days_to_spare(day + 1, send_on, can_send) < wanted
+}
+
+// Whether the payer's unknown days decide if the day that the office goes back to serves the debit,
+// and `day` is the latest of them.
+pub spec fn payer_hides_aim(
+  day: Int,
+  found: Collection,
+  wanted: Int,
+  is_banking_day: readonly fn(Date) -> Bool?,
+  start: Int,
+  can_send: readonly fn(Date) -> Bool?,
+) -> Bool {
+  debit = found.debit.day_number()
+  day < debit
+    and not is_known(day, is_banking_day)
+    and knows_between(day, debit, is_banking_day)
+    and any furthest in start..day {
+      goes_back_to(furthest, found.send_on.day_number(), wanted, start, can_send)
+        and not is_in_force(found.period, furthest)
+        and not gives_notice(furthest, debit, found.period, is_banking_day)
+        and not falls_short(furthest, found, is_banking_day)
+    }
+}
+
+// Whether `problem` says why this collection has no aim day, and names its due date.
+pub spec fn is_aim_reason(
+  problem: NoCollection,
+  found: Collection,
+  wanted: Int,
+  is_banking_day: readonly fn(Date) -> Bool?,
+  start: Int,
+  can_send: readonly fn(Date) -> Bool?,
+) -> Bool {
+  match problem {
+    :no_debit_served(_) => false
+    :unknown_payer_day(named, day) => named == found.due
+      and payer_hides_aim(day.day_number(), found, wanted, is_banking_day, start, can_send)
+    :unknown_office_day(named, day) => named == found.due
+      and office_hides_aim(day.day_number(), found.send_on.day_number(), wanted, start, can_send)
+  }
 }
 
 data Aim { day: DayNumber, spare_days: Size }
@@ -32,10 +143,53 @@ fn find_aim(
   start: DayNumber,
   can_send: readonly fn(Date) -> Bool?,
 ) -> Aim {
+  proved require wanted >= 0, start <= found.send_on.day_number()
+  proved require office_answer(found.send_on.day_number(), can_send) == true
+  proved require found.banking_days_owed == days_owed(found.period, found.send_on.day_number())
+  proved require gives_notice(
+    found.send_on.day_number(),
+    found.debit.day_number(),
+    found.period,
+    is_banking_day,
+  )
+
+  claim if succeeds {
+    is_aim(result.day, result.spare_days, found, wanted, is_banking_day, start, can_send)
+  }
+
+  claim if succeeds {
+    result.spare_days <= found.send_on.day_number() - result.day
+      and (result.spare_days == 0) == (result.day == found.send_on.day_number())
+  }
+
+  claim if succeeds and is_in_force(found.period, start) {
+    goes_back_to(result.day, found.send_on.day_number(), wanted, start, can_send)
+  }
+
+  claim if fails UnknownOfficeDay { day } {
+    office_hides_aim(day, found.send_on.day_number(), wanted, start, can_send)
+  }
+
+  claim if fails UnknownDay { day } {
+    payer_hides_aim(day, found, wanted, is_banking_day, start, can_send)
+  }
+
   (send_on, debit) = (found.send_on.day_number(), found.debit.day_number())
   var furthest = Aim { day: send_on, spare_days: 0 }
   var safe = furthest  // The furthest that's owed no more than the send day is, and so must serve.
   for day in reverse start..send_on {
+    invariant goes_back_to(furthest.day, send_on, wanted, day, can_send)
+    invariant knows_between(day - 1, send_on, can_send)
+    invariant every shut in day..furthest.day { office_answer(shut, can_send) == false }
+    invariant furthest.spare_days == days_to_spare(furthest.day, send_on, can_send)
+    invariant furthest.spare_days == days_to_spare(day, send_on, can_send)
+    invariant furthest.day <= safe.day <= send_on and office_answer(safe.day, can_send) == true
+    invariant safe.spare_days == days_to_spare(safe.day, send_on, can_send)
+    invariant days_owed(found.period, safe.day) == found.banking_days_owed
+    invariant every early in furthest.day..safe.day {
+      office_answer(early, can_send) == false or not is_in_force(found.period, early)
+    }
+
     if furthest.spare_days >= wanted { break }
     is_sending = can_send(Date.from_day_number(day)) else fail UnknownOfficeDay { day }
     if not is_sending { continue }
@@ -60,6 +214,56 @@ pub fn aimed_collection(
   can_send: readonly fn(Date) -> Bool?,
   spare_days: Int,
 ) -> AimedCollection fails NoCollection | NegativeSpareDays {
+  spec start_day = start.day_number()
+
+  claim if spare_days < 0 { fails NegativeSpareDays { days: spare_days } }
+  claim if fails NegativeSpareDays { .. } { spare_days < 0 }
+
+  // Asking for spare days changes nothing in the collection.
+  claim if succeeds {
+    collection(due, period, is_banking_day, start, can_send) == result.collection
+  }
+
+  claim if succeeds {
+    is_aim(
+      result.aim_on.day_number(),
+      result.spare_days,
+      result.collection,
+      spare_days,
+      is_banking_day,
+      start_day,
+      can_send,
+    )
+  }
+
+  claim if fails NoCollection(problem) {
+    if collection(due, period, is_banking_day, start, can_send) returns found {
+      is_aim_reason(problem, found, spare_days, is_banking_day, start_day, can_send)
+    } else {
+      collection(due, period, is_banking_day, start, can_send) fails problem
+    }
+  }
+
+  // The office is never asked to send on a day that has passed, or when it's shut, or too late.
+  claim if succeeds {
+    start <= result.aim_on <= result.collection.send_on and can_send(result.aim_on) == true
+  }
+
+  // A payer who's told on the aim day only gets less than the standard if that's agreed by then.
+  claim if succeeds {
+    notice =
+      between(result.aim_on.day_number(), result.collection.debit.day_number(), is_banking_day)
+    notice >= period.banking_days
+      and (notice >= standard_banking_days
+        or (period.agreement is some(agreement) and agreement.date <= result.aim_on))
+  }
+
+  // Unless an agreement is still to come, spare days are only withheld if there are none left.
+  claim if succeeds and is_in_force(period, start_day) {
+    send_on = result.collection.send_on.day_number()
+    goes_back_to(result.aim_on.day_number(), send_on, spare_days, start_day, can_send)
+  }
+
   if spare_days < 0 { fail NegativeSpareDays { days: spare_days } }
   found = collection(due, period, is_banking_day, start, can_send)
   aim = {
@@ -88,6 +292,24 @@ pub fn aimed_collections(
   can_send: readonly fn(Date) -> Bool?,
   spare_days: Int,
 ) -> List<AimedCollection> fails NoCollection | NegativeSpareDays {
+  claim if spare_days < 0 { fails NegativeSpareDays { days: spare_days } }
+  claim if fails NegativeSpareDays { .. } { spare_days < 0 }
+  claim if succeeds {
+    result.size == schedule.size and every at, due in schedule {
+      aimed_collection(due, period, is_banking_day, start, can_send, spare_days) == result[at]
+    }
+  }
+
+  // A failure is about the first due date that has no answer.
+  claim if spare_days >= 0 and fails problem {
+    any at, due in schedule {
+      aimed_collection(due, period, is_banking_day, start, can_send, spare_days) fails problem
+        and every earlier in schedule[..at] {
+          aimed_collection(earlier, period, is_banking_day, start, can_send, spare_days) returns _
+        }
+    }
+  }
+
   if spare_days < 0 { fail NegativeSpareDays { days: spare_days } }
   schedule.map(due => aimed_collection(due, period, is_banking_day, start, can_send, spare_days))
 }

@@ -38,6 +38,15 @@ pub spec fn between(after: Int, before: Int, is_banking_day: readonly fn(Date) -
   range_list(after + 1, before).count(day => is_banking(day, is_banking_day))
 }
 
+// The number that there would be if every unknown day were a banking day.
+pub spec fn most_between(
+  after: Int,
+  before: Int,
+  is_banking_day: readonly fn(Date) -> Bool?,
+) -> Int {
+  range_list(after + 1, before).count(day => not is_closed(day, is_banking_day))
+}
+
 pub fn look_up(day: DayNumber, is_banking_day: readonly fn(Date) -> Bool?) -> Bool {
   is_banking_day(Date.from_day_number(day)) else fail UnknownDay { day }
 }
@@ -139,9 +148,30 @@ pub fn has_between(
   required: Size,
   is_banking_day: readonly fn(Date) -> Bool?,
 ) -> Bool {
+  spec least = between(after, before, is_banking_day)
+  spec most = most_between(after, before, is_banking_day)
+
+  claim fails == (least < required <= most)
+  claim if succeeds { result == (least >= required) }
+  claim if fails UnknownDay { day } {
+    after < day < before
+      and not is_known(day, is_banking_day)
+      and knows_between(day, before, is_banking_day)
+  }
+
   var certain = 0, possible = 0
   var unknown: DayNumber? = none
   for day in reverse after + 1..before {
+    invariant certain == between(day - 1, before, is_banking_day)
+    invariant possible == most_between(day - 1, before, is_banking_day)
+    invariant if unknown is some(met) {
+      day <= met < before
+        and not is_known(met, is_banking_day)
+        and knows_between(met, before, is_banking_day)
+    } else {
+      certain == possible and knows_between(day - 1, before, is_banking_day)
+    }
+
     if certain >= required { return true }
     answer = is_banking_day(Date.from_day_number(day))
     if answer == true { certain += 1 }

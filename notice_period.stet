@@ -17,6 +17,7 @@ import time { Date, DayNumber }
 import unicode
 import ./banking_days {
   UnknownDay, between, first_day, is_banking, is_closed, is_known, knows_between, last_day, look_up,
+  most_between,
 }
 
 // This is fixed here, since a caller who could choose the standard could make any period meet it.
