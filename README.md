@@ -3,7 +3,8 @@
 A Stet package for collectors of recurring payments, who must tell payers before each debit. Give it
 due dates, a notice period in banking days and the payer's calendar. It returns the last day on
 which each notice may go out, and says which planned send dates are late. Given your office's
-calendar too, it finds the earliest debit that you can still give notice of. It needs no grants.
+calendar too, it finds the earliest debit that you can still give notice of, and a day to aim for
+with days to spare. It needs no grants.
 
 Add it to your program, where DIR is this folder:
 
@@ -44,6 +45,14 @@ fn main() {
   // Prints "send on 2027-01-18, debit on 2027-02-02, delay 1".
   Console.print("send on {missed.send_on}, debit on {missed.debit}, delay {missed.delay}")
 
+  // With more time in hand, ask for two spare days, in case the printer fails.
+  start = Date { year: 2027, month: 1, day: 4 }
+  aimed = notice_period.aimed_collection(due, Period.standard(), is_banking_day, start, can_send, 2)
+
+  // Prints "aim for 2027-01-13, with 2 to spare before 2027-01-15".
+  last_chance = aimed.collection.send_on
+  Console.print("aim for {aimed.aim_on}, with {aimed.spare_days} to spare before {last_chance}")
+
   next_year = Date { year: 2028, month: 1, day: 4 }
   _ = notice_period.deadline(next_year, Period.standard(), is_banking_day) catch problem {
     // Prints "the due date 2028-01-04 needs 2028-01-04, which the calendar doesn't know".
@@ -62,8 +71,9 @@ demo/main.stet is a longer program, with holidays and a shortened period.
 | `deadlines(schedule, period, is_banking_day)` | For each due date, its `due`, `debit`, `send_by` and `period`. |
 | `check_plans(plans, period, is_banking_day)` | For each plan, its `deadline`, `send_on`, `is_late()` and `banking_days_late`. |
 | `collections(schedule, period, is_banking_day, start, can_send)` | For each due date, its `due`, `debit`, `send_on`, `banking_days_owed`, `delay`, `is_postponed()` and `period`. |
+| `aimed_collections(schedule, period, is_banking_day, start, can_send, spare_days)` | For each due date, its `collection`, `aim_on` and the `spare_days` that it got. |
 
-`deadline`, `check_plan` and `collection` do the same for a single date or plan.
+`deadline`, `check_plan`, `collection` and `aimed_collection` do the same for a single date or plan.
 
 ## How days are counted
 - A due date on a non-banking day first moves to the next banking day, the `debit` day.
@@ -130,6 +140,32 @@ that couldn't serve anyway, but needn't know it.
 A million collections with the standard period take under a second on simple calendars, if they're
 kept or put off by a few weeks. A search that runs on to 9999-12-31 takes about 50 ms.
 
+## Spare days
+A collection's send day is the last that will do. Ask for spare days to get an earlier one to aim
+for as well. A negative number fails with `NegativeSpareDays`.
+- `collection` is just what it would be without spare days.
+- `aim_on` is that many days before the send day, counting those on which the office can send, even
+  if they're the payer's holidays. If too few are left from `start` on, it's the earliest of them,
+  or the send day if there's none.
+- `spare_days` is how many such days it went back, which may be fewer than you asked for.
+
+The aim day always serves the debit. Under a shortened period, going back may reach a day that's
+before the agreement and doesn't give the standard period. The aim day is then the office's first
+on or after the agreement's date, with fewer spare days. A day before the agreement that does give
+the standard is used, **but some of its spare days may not serve.** If you miss such an aim day, ask
+again with a new `start`.
+
+A call fails with the collection's own `NoCollection` first, and then with one of these. A schedule
+fails at its first due date that has no answer.
+
+| Case | Why |
+|-|-|
+| `unknown_office_day(due, day)` | `day` is the first on the way back that the office's lookup doesn't know. The way back ends at `start`, or once it has met the days that you asked for, whatever the agreement's date. |
+| `unknown_payer_day(due, day)` | The way back ends before the agreement, and the payer's unknown days decide whether that day gives the standard period. `day` is the latest of them. |
+
+A million due dates with five spare days each take under a second on simple calendars. The time
+grows with the days gone back, to about 50 ms for one that goes from the year 9999 to the year 0.
+
 ## Shortened periods
 A period below the standard can only come from `shortened_period`, which is marked as an opt-out:
 
@@ -163,11 +199,15 @@ lookup says, and the proofs rely on Stet's own dates and Unicode tables.
 - A plan is flagged exactly when it's after `send_by`, with the count described above. If it's
   before the debit, that's how many banking days of notice the payer would lose.
 - No answer rests on a guess: it's the same however either lookup's unknown days turn out. If a
-  call fails for an unknown day, any answer that it could have had needs that day. For a deadline or
-  a plan, it's the first one met.
+  deadline, a plan or a collection fails for an unknown day, any answer that it could have had needs
+  that day. For a deadline or a plan, it's the first one met.
 - Every collection can be carried out: `send_on` serves its debit, which is a banking day and never
   before the due date. No earlier debit is served, and no later day serves this one.
 - A collection's days owed, delay and `is_postponed()` are as described above.
+- Asking for spare days changes nothing in a collection, and just a negative number is refused.
+- The office can send on the aim day, which is never before `start` or after the send day. A notice
+  that's sent on it gives the whole period, and the standard too unless the agreement is made by
+  then. The aim day and the spare days that it got are as described above.
 - Every due date and plan gets its own answer, in order. A call fails only for a reason in the
   tables above. The failure says which, and names the first such due date as you gave it.
 - A period is refused only if its days are negative or above 2^56, if it's below the standard and

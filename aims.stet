@@ -10,7 +10,8 @@ pub type AimedCollection {
   pub readonly aim_on: Date,            // It serves the debit, as the send day does.
 
   // The days on which the office can send, from `aim_on` until just before the send day. There may
-  // be fewer than were asked for.
+  // be fewer than were asked for. If `aim_on` is before a shortened period's agreement, some of
+  // them may not serve the debit.
   pub readonly spare_days: Size,
 }
   // Whatever makes an AimedCollection, aiming early never makes a notice late.
