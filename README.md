@@ -164,7 +164,7 @@ fails at its first due date that has no answer.
 | `unknown_payer_day(due, day)` | The way back ends before the agreement, and the payer's unknown days decide whether that day gives the standard period. `day` is the latest of them. |
 
 A million due dates with five spare days each take under a second on simple calendars. The time
-grows with the days gone back, to about 50 ms for one that goes from the year 9999 to the year 0.
+grows with the days gone back, to about 60 ms for one that goes from the year 9999 to the year 0.
 
 ## Shortened periods
 A period below the standard can only come from `shortened_period`, which is marked as an opt-out:

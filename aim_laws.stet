@@ -3,16 +3,8 @@
 
 part of notice_period
 
-proof fn the_count_stays_in_bounds(
-  after: Int,
-  before: Int,
-  lookup: readonly fn(Date) -> Bool?,
-  outcome: readonly fn(Date) -> Bool?,
-) {
-  require fills_in(outcome, lookup)
-  claim between(after, before, lookup) <= between(after, before, outcome)
-  claim between(after, before, outcome) <= most_between(after, before, outcome)
-  claim most_between(after, before, outcome) <= most_between(after, before, lookup)
+proof fn unknown_days_can_only_add(after: Int, before: Int, lookup: readonly fn(Date) -> Bool?) {
+  claim between(after, before, lookup) <= most_between(after, before, lookup)
 }
 
 proof fn still_goes_back_to(
@@ -44,13 +36,10 @@ proof fn the_aim_is_still_right(
   require is_aim(aim_on, spare_days, found, wanted, payer, start, office)
   claim is_aim(aim_on, spare_days, found, wanted, payer_outcome, start, office_outcome)
 
-  (send_on, debit) = (found.send_on.day_number(), found.debit.day_number())
+  send_on = found.send_on.day_number()
   known_days_count_the_same(aim_on - 1, send_on, office, office_outcome)
-  the_count_stays_in_bounds(aim_on, debit, payer, payer_outcome)
   prove every day in start..aim_on {
     if falls_short(day, found, payer) { falls_short(day, found, payer_outcome) }
-  } by {
-    the_count_stays_in_bounds(day, debit, payer, payer_outcome)
   }
 
   prove every day in start..=aim_on {
@@ -79,7 +68,7 @@ proof fn no_aim_is_earlier(
   claim aim_on <= other
 
   send_on = found.send_on.day_number()
-  the_count_stays_in_bounds(other, found.debit.day_number(), payer, payer)
+  unknown_days_can_only_add(other, found.debit.day_number(), payer)
   prove start <= other and other_spare_days <= wanted
   prove every furthest in other + 1..=send_on {
     days_to_spare(furthest, send_on, office) < other_spare_days
