@@ -198,16 +198,21 @@ lookup says, and the proofs rely on Stet's own dates and Unicode tables.
   any later day doesn't.
 - A plan is flagged exactly when it's after `send_by`, with the count described above. If it's
   before the debit, that's how many banking days of notice the payer would lose.
-- No answer rests on a guess: it's the same however either lookup's unknown days turn out. If a
-  deadline, a plan or a collection fails for an unknown day, any answer that it could have had needs
-  that day. For a deadline or a plan, it's the first one met.
+- No answer rests on a guess: it's the same however either lookup's unknown days turn out.
+- A deadline or a plan fails for an unknown day only if it needs that day, as "The lookup"
+  describes. The failure names the first one met.
+- A collection should also fail only for a day that it needs, but just part of that is proved: it
+  never fails for a day that "Collections" says isn't needed. **It can still fail for a day that
+  wouldn't change the answer**, as when the payer's lookup doesn't know a day before the office
+  reopens. REVIEWS.md has examples.
 - Every collection can be carried out: `send_on` serves its debit, which is a banking day and never
   before the due date. No earlier debit is served, and no later day serves this one.
 - A collection's days owed, delay and `is_postponed()` are as described above.
-- Asking for spare days changes nothing in a collection, and just a negative number is refused.
-- The office can send on the aim day, which is never before `start` or after the send day. A notice
-  that's sent on it gives the whole period, and the standard too unless the agreement is made by
-  then. The aim day and the spare days that it got are as described above.
+- Asking for spare days never changes a collection, though the call may fail for an unknown day on
+  the way back. Any number of them is accepted, unless it's negative.
+- The aim day serves the debit: the office can send on it, it's never before `start` or after the
+  send day, and a notice that's sent on it gives the days owed.
+- The aim day, and the number of spare days that it got, are as described above.
 - Every due date and plan gets its own answer, in order. A call fails only for a reason in the
   tables above. The failure says which, and names the first such due date as you gave it.
 - A period is refused only if its days are negative or above 2^56, if it's below the standard and
@@ -220,6 +225,11 @@ lookup says, and the proofs rely on Stet's own dates and Unicode tables.
   Unicode marks as ignorable. A name with an ASCII letter or digit in it is always accepted.
 - The package doesn't panic or loop forever, unless your lookup does or memory runs out. This rests
   on the `must` lines in notice_period.stet, and a test fails if one is removed.
+
+**Under a shortened period, only the day that's returned is checked against the agreement's date.**
+A notice that goes out on another day may come before the agreement, and give less than the
+standard. That can happen if you send before `send_by` or `send_on`, follow a plan that isn't
+flagged, or use a spare day after the aim day.
 
 ## What's only tested
 - That the standard period is 10 banking days. The proofs would hold for another number.
