@@ -62,3 +62,53 @@ All of it was from a program that imports the package.
   method of my own and JSON. None of them compiled.
 - Blank, invisible and non-Latin names for an agreement, and README.md's example, which prints what
   it says.
+
+## 2027-01-07, a second review, of e05846e
+I found one small bug, in a ban that README.md offers. I saw no wrong date or count, and no panic.
+The bug above is still there. Dates and lookups are as above.
+
+### Bug: `nobody may use other opt-outs` lets a trusted package shorten the period
+**Input:** a program adds this package and another, `other/hurry`, whose `short()` returns
+`shortened_period(3, "Mandate 4471", …)`, dated 2026-11-02. In the program's package.stet, the entry
+for `other/hurry` ends in `trusted`, and the limits are `nobody may use other opt-outs`. Its `main`
+asks for the deadline of 01-29, with the period `hurry.short()`.
+
+**The right answer:** the program is refused. README.md says that this line "bans it too", and rule
+7 of NOTES.md says that a program with a ban can't get a send day for a shortened period. The same
+program is refused under `nobody may use billing/notice_period.shortened_period`.
+
+**What it did:** `stet release` passed, and the program gave the send day 01-25, with 3 banking
+days. The result does name its agreement, and the release lists the opt-out under "Risks".
+
+Stet means that line to work this way (`stet doc 15.6`, "Trusted packages"). So if the owner is
+content with it, it's README.md and rule 7 that promise too much.
+
+### For the owner to decide
+1. **Spare days can fail for an unknown office day that can't change the answer.** Three days agreed
+   on 01-04, due 01-08, start 2026-12-28, asking for 2, and an office lookup that knows only 2027.
+   The call fails as needing 2026-12-31. But the answer is send 01-04, aim 01-04, gets 0, whether
+   the unknown days are open or shut, since no day from the start to the agreement gives 10 banking
+   days. The ticket asks for this failure and README.md describes it, but rule 10 reads against it,
+   and one such due date fails a whole schedule.
+2. **A dash that Unicode calls a letter names an agreement.** "-" and "－" are refused, since exports
+   write them for an empty field. But the look-alikes "ー" (U+30FC), "ｰ" (U+FF70) and "ـ" (U+0640) are
+   each accepted alone. That follows NOTES.md's rule on letters, and leaves a short period whose
+   agreement nobody could find.
+
+### What I tried
+All of it was from programs that import the package.
+- 200,000 random cases with several unknown days in both lookups at once, against my own model.
+  Each of the 150,862 collections and 142,922 aim days held for five ways of filling those days in.
+  Every failure named the first day in README.md's order, apart from 3,904 that named a payer's day
+  which the model didn't need, as in the first review's bug.
+- A million calls whose lookups answer at random each time. None panicked or gave dates out of order.
+- Changing a result or a period through `edit` patterns, `take`, `swap`, `replace`, a nested field
+  and a JSON wrapper. None of them compiled.
+- Getting round the grant and both bans from a second package, by a constant, a default, a port and
+  a trait. Also the named ban in a library, and with the package added under another name. All
+  were refused, as was a trusted folder under `other opt-outs`.
+- Releasing the package, and README.md's example under `must not panic` and `must terminate`, with
+  and without a lookup that logs. All passed.
+- A million late plans took 3 seconds. A million due dates took 2 seconds with an office that sends
+  once a month, and also with an agreement still to come. A thousand that were due on the
+  placeholder date 0001-01-01 took 12 seconds, with a lookup that knows every year.
