@@ -1,0 +1,55 @@
+// Plans under an agreement that may not have been made yet on the planned day.
+
+import time { Date }
+import ./calendars { date, england_2027 }
+import ./notice_period { CheckedPlan, Period, Plan, check_plan, check_plans, shortened_period }
+
+fn in_2027(day: Str) -> Date { date("2027-{day}") }
+
+fn agreed(days: Int, made: Str) -> Period { shortened_period(days, "Mandate 4471", date(made)) }
+
+// For a payer in England.
+fn checked(due: Str, send_on: Str, period: Period) -> CheckedPlan {
+  check_plan(Plan { due: in_2027(due), send_on: date(send_on) }, period, england_2027)
+}
+
+test "a plan from before the agreement is late by what it lacks of the standard" {
+  days = ["01-14", "01-15", "01-21", "01-22", "01-25", "01-26"].map(in_2027)
+  plans = ([date("2026-06-01")] + days).map(send_on => Plan { due: in_2027("01-29"), send_on })
+  answers = check_plans(plans, agreed(3, "2027-01-22"), england_2027)
+  expect answers.map(answer => answer.banking_days_late) == [0, 0, 1, 5, 0, 0, 1]
+  for answer in answers {
+    expect answer.is_late() == (answer.banking_days_late > 0)
+    expect answer.deadline.send_by == in_2027("01-25")
+    expect answer.deadline.period.agreement?.name == "Mandate 4471"
+  }
+}
+
+test "an agreement counts from its own date, even on a Saturday" {
+  expect checked("01-27", "2027-01-22", agreed(2, "2027-01-23")).banking_days_late == 8
+  expect not checked("01-27", "2027-01-23", agreed(2, "2027-01-23")).is_late()
+  expect checked("01-29", "2027-01-20", agreed(3, "2027-01-25")).banking_days_late == 4
+}
+
+test "an agreement's date doesn't matter to a plan if the period isn't below the standard" {
+  expect not checked("01-29", "2027-01-14", agreed(10, "2099-01-01")).is_late()
+  expect checked("01-29", "2027-01-14", agreed(12, "2099-01-01")).banking_days_late == 2
+}
+
+test "a plan from before the agreement fails for the latest unknown day that could count" {
+  period = agreed(3, "2027-01-05")
+  expect checked("01-11", "2026-12-31", period).banking_days_late == 4
+  expect checked("01-11", each("2026-12-30", "0000-01-01"), period) fails :unknown_day(
+    in_2027("01-11"),
+    date("2026-12-31"),
+  )
+}
+
+test "an unknown day doesn't fail a plan that gives the standard without it" {
+  plan = Plan { due: in_2027("01-29"), send_on: in_2027("01-13") }
+  answer = check_plan(plan, agreed(3, "2027-01-22"), day => {
+    if day == in_2027("01-20") { none } else { england_2027(day) }
+  })
+
+  expect not answer.is_late()
+}
