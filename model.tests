@@ -107,6 +107,43 @@ test "a plan fails just when its period is short and its agreement is after the 
   expect not is_refused and checked.deadline.send_by == send_by
 }
 
+// The agreement is dated up to two weeks before the deadline, and the plan is on either side of it.
+test "a plan is judged by what's owed on its own day, and unknown days only fail it if they count" (
+  calendar: Calendar,
+  days: Days,
+  due: Offset,
+  sent: Near,
+  lead: Days,
+  hidden: [Days; 2],
+) {
+  debit = calendar.debit_day(day_at(due))
+  send_by = calendar.send_day(debit, days)
+  made = shifted(send_by, -lead)
+  period = notice_period.shortened_period(days, "Mandate 4471", made)
+  plan = Plan { due: day_at(due), send_on: shifted(made, sent) }
+  owed = if days < 10 and plan.send_on < made { 10 } else { days }
+  notice = calendar.days_between(plan.send_on, debit)
+  truth = notice_period.check_plan(plan, period, day => calendar.is_open(day))
+  expect truth.is_late() == (plan.send_on >= debit or notice < owed)
+  if plan.send_on >= debit { return }
+  expect truth.banking_days_late == max(0, owed - notice)
+
+  // These are days that the deadline doesn't need.
+  unknown = hidden.map(back => shifted(min(send_by, plan.due), -1 - back))
+  open =
+    plan.send_on.through(debit).filter(day => plan.send_on < day < debit and calendar.is_open(day))
+  is_short = open.count(day => not unknown.has(day)) < owed
+  deciding = unknown.filter(day => is_short and day > plan.send_on).max()
+  checked = notice_period.check_plan(plan, period, day => {
+    if unknown.has(day) { none } else { calendar.is_open(day) }
+  }) catch problem {
+    expect problem is :unknown_day(named, day) and named == plan.due and deciding == day
+    return
+  }
+
+  expect deciding is none and checked == truth
+}
+
 // No model or proof covers a lookup that changes its answers, but a result must still agree with
 // itself.
 test "a plan is judged by its own deadline" (days: Days, due: Offset, sent: Offset) {

@@ -396,6 +396,12 @@ pub fn check_plan(
   claim if fails problem { is_plan_reason(problem, plan, period, is_banking_day) }
   claim if succeeds { is_checked(result, plan, period, is_banking_day) }
 
+  // A plan passes exactly when a notice on its day would give the payer what's owed on that day.
+  claim if succeeds {
+    (day, debit) = (plan.send_on.day_number(), result.deadline.debit.day_number())
+    result.is_late() == not gives_notice(day, debit, period, is_banking_day)
+  }
+
   // A notice that's sent on the day of the debit, or after it, never passes.
   claim if succeeds and plan.send_on >= result.deadline.debit { result.is_late() }
 
