@@ -14,7 +14,8 @@
    between the send day and the debit, not counting either. The notice always precedes the debit.
 2. A collector is never hurried: no day after a deadline would give the full period.
 3. A due date on a non-banking day moves to the next banking day before anything is counted.
-4. A planned date is flagged exactly when it's too late, with the number of banking days it's late by.
+4. A plan passes exactly when a notice on its day precedes the debit and gives the payer the days
+   owed on that day. Any other is flagged, with the number of banking days it's late by.
 5. Every due date gets its own answer, in the schedule's order.
 6. Nobody gets less than the standard period unless the result names the agreement that allows it.
 7. A program that bans the opt-out can't make a shortened period, or get a send day for one, by the
@@ -24,7 +25,7 @@
 10. No answer rests on a guess: it's the same however either lookup's unknown days turn out. A call
     fails for an unknown day only if it needs that day.
 11. Nobody gets less than the standard period under an agreement dated after their send day. That
-    goes for a notice that's sent on the aim day too, so the aim day always serves the debit.
+    goes for a plan that passes and for the aim day too, so the aim day always serves the debit.
 12. Every collection can be carried out: its send day serves its debit, which is a banking day and
     never before the due date. README.md says when a day serves a debit.
 13. Nobody waits needlessly for a collection: no earlier debit is served, and no later day serves

@@ -78,9 +78,14 @@ demo/main.stet is a longer program, with holidays and a shortened period.
 ## How days are counted
 - A due date on a non-banking day first moves to the next banking day, the `debit` day.
 - `send_by` is the latest day before the debit that leaves the period's banking days between the
-  two, not counting either. It may be a weekend or a holiday. If you can't send then, send earlier.
+  two, not counting either. It may be a weekend or a holiday. If you can't send then, check a plan
+  for an earlier day.
+- A notice is owed the period's banking days, or the standard if the period is below that and its
+  agreement is dated after the notice's day. A plan passes if it's before the debit and gives the
+  days owed on its own day.
 - A plan is late by the banking days after `send_by`, up to and including its own day. The count
-  carries on past the debit, however far.
+  carries on past the debit, however far. But one from before a shortened period's agreement is late
+  by as many banking days as it falls short of the standard, though it's before `send_by`.
 
 ## The lookup
 It answers `true`, `false`, or `none` for a day that it doesn't know. One that returns a plain
@@ -88,8 +93,10 @@ It answers `true`, `false`, or `none` for a day that it doesn't know. One that r
 at its word, and must give the same answer whenever it's asked about the same date.
 
 A deadline needs each day from the due date to the debit, and each day after `send_by` up to the
-debit. A late plan also needs each day up to and including its own. An unknown day that isn't
-needed changes nothing, even if it's `send_by` itself.
+debit. A plan after `send_by` also needs each day up to and including its own. One from before a
+shortened period's agreement needs each day between its own and the debit, unless the known ones
+already give the standard. An unknown day that isn't needed changes nothing, even if it's `send_by`
+itself.
 
 A million due dates with the standard period take under a second on a simple calendar, but one plan
 that's to be sent on 9999-12-31 takes about 50 ms, if the lookup answers for every day until then.
@@ -101,7 +108,7 @@ fails at its first due date or plan that has no answer.
 | Case | Why |
 |-|-|
 | `no_debit_day(due)`, `no_send_day(due)` | The calendar has too few banking days in the years 0 to 9999. |
-| `unknown_day(due, day)` | The lookup doesn't know a needed day. `day` is the first one met, going forward from the due date to the debit, then back from the debit, then forward to a late plan's day. |
+| `unknown_day(due, day)` | The lookup doesn't know a needed day. `day` is the first one met, going forward from the due date to the debit, then back from the debit, then forward to a late plan's day. For a plan from before the agreement, it's the latest that's needed. |
 | `agreement_too_late(due, send_by, agreement_name, agreement_date)` | The period is below the standard, and its agreement is dated after the send day. |
 
 A failure to find the send day comes first, then one for the agreement, and then one for an unknown
@@ -113,10 +120,8 @@ what you can still do. `start` is the first day on which a notice can go out, an
 due date. `can_send` is the office's lookup. It answers as the payer's does, and has no effect on
 which days are banking days.
 
-A notice is owed the period's banking days, or the standard if the period is below that and its
-agreement is dated after the notice's day. A day *serves* a debit if the office can send on it, it's
-on or after `start` and before the debit, and the days owed lie between the two, not counting
-either.
+A day *serves* a debit if the office can send on it, it's on or after `start` and before the debit,
+and the days owed on it lie between the two, not counting either.
 - `debit` is the earliest banking day, on or after the due date, that some day serves. That may
   mean waiting for the agreement's date.
 - `send_on` is the latest day that serves it, and `banking_days_owed` is what's owed on that day.
@@ -175,8 +180,9 @@ period = notice_period.shortened_period(3, "Mandate 4471", Date { year: 2026, mo
 
 Each result then has that `name` and `date` in `period.agreement`. If the period is below the
 standard, a deadline fails when the agreement is dated after its `send_by`, and so does a plan for
-it. The same day is fine, and a plan's own day isn't compared with the agreement. A collection
-doesn't fail for that, but is owed the standard until the agreement's date.
+it. The same day is fine. Otherwise, a plan for a day before the agreement is owed the standard, and
+is flagged if it gives less. A collection never fails for the agreement's date, but is owed the
+standard until then.
 
 The name needs at least one visible letter or digit, in any script, so "-" is refused as unnamed.
 "N/A" passes, since the package can't know whether an agreement exists, or what it allows. To ban
@@ -196,8 +202,9 @@ lookup says, and the proofs rely on Stet's own dates and Unicode tables.
 - A deadline's debit day is the first banking day on or after the due date.
 - A notice sent on `send_by` or earlier precedes the debit and gives the whole period. One sent on
   any later day doesn't.
-- A plan is flagged exactly when it's after `send_by`, with the count described above. If it's
-  before the debit, that's how many banking days of notice the payer would lose.
+- A plan passes exactly when a notice on its day precedes the debit and gives the days owed on that
+  day. Any other is flagged, with the count described above. If it's before the debit, that's how
+  many banking days of notice the payer would lose.
 - No answer rests on a guess: it's the same however either lookup's unknown days turn out.
 - A deadline or a plan fails for an unknown day only if it needs that day, as "The lookup"
   describes. The failure names the first one met.
@@ -228,8 +235,8 @@ lookup says, and the proofs rely on Stet's own dates and Unicode tables.
 
 **Under a shortened period, only the day that's returned is checked against the agreement's date.**
 A notice that goes out on another day may come before the agreement, and give less than the
-standard. That can happen if you send before `send_by` or `send_on`, follow a plan that isn't
-flagged, or use a spare day after the aim day.
+standard. That can happen if you send before `send_by` or `send_on` without checking a plan for
+that day, or use a spare day after the aim day.
 
 ## What's only tested
 - That the standard period is 10 banking days. The proofs would hold for another number.
@@ -244,8 +251,8 @@ flagged, or use a spare day after the aim day.
   it's listed there.
 - That an importer can't change any field of a result, and so can't take its agreement off.
 - That a lookup can't change its caller's variables, and that one which logs gets the same answers.
-- That a plan is flagged exactly when it's after its `send_by`, even if the lookup changes its
-  answers during the call. The dates and the count can't be relied on then.
+- That a plan after its `send_by` is flagged, even if the lookup changes its answers during the
+  call. The dates and the count can't be relied on then.
 
 The tests also compare the answers with a slow model, on generated calendars with and without
 unknown days. The checks from an importer's side are scripts, which `stet test --scripts` runs.

@@ -140,6 +140,46 @@ pub fn count_through(
   counted
 }
 
+// Returns how many banking days are lacking for `required` to lie between two days, not counting
+// either end. It fails only if unknown days could change that, and then with the latest of them.
+pub fn shortfall(
+  after: DayNumber,
+  before: DayNumber,
+  required: Size,
+  is_banking_day: readonly fn(Date) -> Bool?,
+) -> Size {
+  spec known = between(after, before, is_banking_day)
+
+  claim succeeds == (known >= required or knows_between(after, before, is_banking_day))
+  claim if succeeds { result == max(0, required - known) and result <= required }
+  claim if fails UnknownDay { day } {
+    after < day < before
+      and not is_known(day, is_banking_day)
+      and knows_between(day, before, is_banking_day)
+  }
+
+  var lacking = required
+  var unknown: DayNumber? = none
+  for day in reverse after + 1..before {
+    invariant lacking == required - between(day - 1, before, is_banking_day)
+    invariant if unknown is some(met) {
+      day <= met < before
+        and not is_known(met, is_banking_day)
+        and knows_between(met, before, is_banking_day)
+    } else {
+      knows_between(day - 1, before, is_banking_day)
+    }
+
+    if lacking == 0 { return 0 }
+    answer = is_banking_day(Date.from_day_number(day))
+    if answer == true { lacking -= 1 }
+    if answer is none and unknown is none { unknown = day }
+  }
+
+  if lacking > 0 and unknown is some(day) { fail UnknownDay { day } }
+  lacking
+}
+
 // Whether `required` banking days lie between two days, not counting either end. It fails only if
 // that turns on unknown days, and then with the latest of them.
 pub fn has_between(

@@ -43,3 +43,14 @@ test "unknown days only matter to a least count if they could tip it" {
 
   expect not has_between(after, before, 7, knows_2027)
 }
+
+test "unknown days only matter to a shortfall if the known ones leave one" {
+  // There are four banking days between these, and two unknown ones.
+  (after, before) = (day("2026-12-29"), day("2027-01-07"))
+  expect shortfall(after, before, each(0..=4), knows_2027) == 0
+  expect shortfall(after, before, each(5, 6, 7), knows_2027) fails UnknownDay {
+    day: day("2026-12-31"),
+  }
+
+  expect shortfall(day("2026-12-31"), before, 7, knows_2027) == 3
+}

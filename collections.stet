@@ -49,23 +49,8 @@ NoCollection is Shown {
   }
 }
 
-// The banking days that a notice is owed if it's sent on `day`.
-pub spec fn days_owed(period: Period, day: Int) -> Int {
-  if is_in_force(period, day) { period.banking_days } else { standard_banking_days }
-}
-
 pub spec fn office_answer(day: Int, can_send: readonly fn(Date) -> Bool?) -> Bool? {
   can_send(time.date_of_epoch_day(day))
-}
-
-// Whether a notice that's sent on `day` is known to give the payer the days that are owed.
-pub spec fn gives_notice(
-  day: Int,
-  debit: Int,
-  period: Period,
-  is_banking_day: readonly fn(Date) -> Bool?,
-) -> Bool {
-  day < debit and between(day, debit, is_banking_day) >= days_owed(period, day)
 }
 
 // Whether each day from `from` on is known not to serve `debit`, whatever the unknown days are.
@@ -207,17 +192,6 @@ pub spec fn is_collection(
 }
 
 data UnknownOfficeDay { day: DayNumber }
-
-// The banking days that a notice is owed if it's sent on `day`. A later day is never owed more.
-fn Period.owed_on(self, day: DayNumber) -> Size {
-  claim result == days_owed(self, day)
-
-  if @agreement is some(agreement) and agreement.date.day_number() > day {
-    return max(@banking_days, standard_banking_days)
-  }
-
-  @banking_days
-}
 
 // Returns the latest day that serves `debit`.
 fn latest_serving(

@@ -25,6 +25,16 @@ proof fn known_days_count_the_same(
   )
 }
 
+proof fn known_days_still_count(
+  after: Int,
+  before: Int,
+  lookup: readonly fn(Date) -> Bool?,
+  outcome: readonly fn(Date) -> Bool?,
+) {
+  require fills_in(outcome, lookup)
+  claim between(after, before, outcome) >= between(after, before, lookup)
+}
+
 pub proof fn no_deadline_is_a_guess(
   due: Date,
   period: Period,
@@ -61,6 +71,12 @@ pub proof fn no_lateness_is_a_guess(
   if check_plan(plan, period, lookup) returns answer {
     send_on = plan.send_on.day_number()
     known_days_count_the_same(answer.deadline.send_by.day_number(), send_on + 1, lookup, outcome)
+
+    debit = answer.deadline.debit.day_number()
+    known_days_still_count(send_on, debit, lookup, outcome)
+    if knows_between(send_on, debit, lookup) {
+      known_days_count_the_same(send_on, debit, lookup, outcome)
+    }
   }
 }
 
@@ -129,7 +145,10 @@ pub proof fn a_plan_fails_only_for_a_needed_day(
   require fills_in(outcome, lookup)
   claim if check_plan(plan, period, lookup) fails :unknown_day(_, day) {
     if check_plan(plan, period, outcome) returns answer {
-      needs(answer.deadline, day) or answer.deadline.send_by < day <= plan.send_on
+      needs(answer.deadline, day)
+        or answer.deadline.send_by < day <= plan.send_on
+        or (not is_in_force(period, plan.send_on.day_number())
+          and plan.send_on < day < answer.deadline.debit)
     }
   }
 

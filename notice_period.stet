@@ -171,6 +171,32 @@ pub spec fn is_in_force(period: Period, day: Int) -> Bool {
     or (period.agreement is some(agreement) and agreement.date.day_number() <= day)
 }
 
+// The banking days that a notice is owed if it's sent on `day`.
+pub spec fn days_owed(period: Period, day: Int) -> Int {
+  if is_in_force(period, day) { period.banking_days } else { standard_banking_days }
+}
+
+// Whether a notice that's sent on `day` is known to give the payer the days that are owed.
+pub spec fn gives_notice(
+  day: Int,
+  debit: Int,
+  period: Period,
+  is_banking_day: readonly fn(Date) -> Bool?,
+) -> Bool {
+  day < debit and between(day, debit, is_banking_day) >= days_owed(period, day)
+}
+
+// The banking days that a notice is owed if it's sent on `day`. A later day is never owed more.
+fn Period.owed_on(self, day: DayNumber) -> Size {
+  claim result == days_owed(self, day)
+
+  if @agreement is some(agreement) and agreement.date.day_number() > day {
+    return max(@banking_days, standard_banking_days)
+  }
+
+  @banking_days
+}
+
 // Whether some date is in time for this due date, with the period in force, and with no unknown
 // day between it and the debit.
 pub spec fn has_deadline(
@@ -332,23 +358,38 @@ pub type CheckedPlan {
   pub readonly deadline: Deadline,
   pub readonly send_on: Date,
 
-  // The banking days after the deadline, up to and including `send_on`. It's 0 for a plan that's
-  // in time.
+  // The banking days after the deadline, up to and including `send_on`. Before a shortened period's
+  // agreement, it's those that the notice lacks of the standard. It's 0 for a plan that's in time.
   pub readonly banking_days_late: Size,
 }
-  // Whatever makes a CheckedPlan, it isn't late by more days than have passed since its deadline.
-  claim @banking_days_late <= max(0, @send_on.day_number() - @deadline.send_by.day_number())
+  // Whatever makes a CheckedPlan, it isn't late by more days than have passed since its deadline,
+  // or than the standard if it's from before the agreement.
+  claim @banking_days_late
+    <= if is_in_force(@deadline.period, @send_on.day_number()) {
+      max(0, @send_on.day_number() - @deadline.send_by.day_number())
+    } else {
+      standard_banking_days
+    }
 
 pub fn CheckedPlan.is_late(self) -> Bool { @banking_days_late > 0 }
 
-// Whether the plan has a deadline, and no day from its due date to its planned day is unknown.
+// Whether the plan has a deadline, and no unknown day could change how late it is.
 pub spec fn has_answer(
   plan: Plan,
   period: Period,
   is_banking_day: readonly fn(Date) -> Bool?,
 ) -> Bool {
+  (due, send_on) = (plan.due.day_number(), plan.send_on.day_number())
   has_deadline(plan.due, period, is_banking_day)
-    and knows_between(plan.due.day_number() - 1, plan.send_on.day_number() + 1, is_banking_day)
+    and if is_in_force(period, send_on) {
+      knows_between(due - 1, send_on + 1, is_banking_day)
+    } else {
+      any debit in first_day..=last_day {
+        moves_to(due, debit, is_banking_day)
+          and (gives_notice(send_on, debit, period, is_banking_day)
+            or knows_between(send_on, debit, is_banking_day))
+      }
+    }
 }
 
 // Whether `problem` says why this plan has no answer. A problem with its deadline comes first.
@@ -362,11 +403,20 @@ pub spec fn is_plan_reason(
     return is_reason(problem, plan.due, period, is_banking_day)
   }
 
+  (due, send_on) = (plan.due.day_number(), plan.send_on.day_number())
   problem is :unknown_day(named, day)
     and named == plan.due
-    and plan.due < day <= plan.send_on
     and not is_known(day.day_number(), is_banking_day)
-    and knows_between(plan.due.day_number() - 1, day.day_number(), is_banking_day)
+    and if is_in_force(period, send_on) {
+      plan.due < day <= plan.send_on and knows_between(due - 1, day.day_number(), is_banking_day)
+    } else {
+      any debit in first_day..=last_day {
+        moves_to(due, debit, is_banking_day)
+          and send_on < day.day_number() < debit
+          and knows_between(day.day_number(), debit, is_banking_day)
+          and not gives_notice(send_on, debit, period, is_banking_day)
+      }
+    }
 }
 
 // Whether `answer` is the right one for this plan.
@@ -382,8 +432,13 @@ pub spec fn is_checked(
   answer.send_on == plan.send_on
     and is_deadline(answer.deadline, plan.due, period, is_banking_day)
     and knows_between(send_by, send_on + 1, is_banking_day)
-    and answer.is_late() == not is_in_time(send_on, debit, period, is_banking_day)
-    and answer.banking_days_late == between(send_by, send_on + 1, is_banking_day)
+    and answer.is_late() == not gives_notice(send_on, debit, period, is_banking_day)
+    and answer.banking_days_late
+      == if is_in_force(period, send_on) {
+        between(send_by, send_on + 1, is_banking_day)
+      } else {
+        max(0, standard_banking_days - between(send_on, debit, is_banking_day))
+      }
 }
 
 // Says whether one planned send date is late, and by how much.
@@ -408,27 +463,26 @@ pub fn check_plan(
   // Before then, a plan is late by just as many banking days as the payer would lose.
   claim if succeeds and result.is_late() and plan.send_on < result.deadline.debit {
     notice = between(plan.send_on.day_number(), result.deadline.debit.day_number(), is_banking_day)
-    notice + result.banking_days_late == period.banking_days
+    notice + result.banking_days_late == days_owed(period, plan.send_on.day_number())
   }
 
   found = deadline(plan.due, period, is_banking_day)
   send_by = found.send_by.day_number()
   send_on = plan.send_on.day_number()
-
-  // The day after the deadline was just found to be a banking day. It isn't asked about again, so
-  // that a lookup which has changed since then can't let a late plan pass.
-  banking_days_late = if send_on <= send_by {
-    0
-  } else {
-    further = banking_days.count_through(
-      send_by + 1,
-      send_on,
-      is_banking_day,
-    ) catch UnknownDay { day } {
-      fail :unknown_day(plan.due, Date.from_day_number(day))
+  owed = period.owed_on(send_on)
+  banking_days_late = {
+    if owed > period.banking_days {
+      // It's before the agreement, so the deadline doesn't apply.
+      banking_days.shortfall(send_on, found.debit.day_number(), owed, is_banking_day)
+    } else if send_on <= send_by {
+      0
+    } else {
+      // The day after the deadline was just found to be a banking day. It isn't asked about again,
+      // so that a lookup which has changed since then can't let a late plan pass.
+      1 + banking_days.count_through(send_by + 1, send_on, is_banking_day)
     }
-
-    1 + further
+  } catch UnknownDay { day } {
+    fail :unknown_day(plan.due, Date.from_day_number(day))
   }
 
   CheckedPlan { deadline: found, send_on: plan.send_on, banking_days_late }

@@ -323,11 +323,11 @@ test "an agreement that isn't made until 2099 doesn't shorten a notice in 2027" 
   expect deadline(date("2027-01-29"), period, is_weekday) fails :agreement_too_late(_, _, _, _)
 }
 
-test "an agreement may be dated on the send day, and after a planned day" {
+test "an agreement may be dated on the send day, and a plan from before it is flagged" {
   period = shortened_period(3, "Mandate 4471", date("2027-01-25"))
   early = plan("2027-01-29", "2027-01-20")
   expect deadline(early.due, period, knows_2027).send_by == date("2027-01-25")
-  expect not check_plan(early, period, knows_2027).is_late()
+  expect check_plan(early, period, knows_2027).banking_days_late == 4
   expect check_plan(early, period, is_weekday) == check_plan(early, period, knows_2027)
 }
 
