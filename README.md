@@ -69,7 +69,7 @@ demo/main.stet is a longer program, with holidays and a shortened period.
 | `Period.of(days)` | A period of 10 banking days or more. It fails for fewer. |
 | `shortened_period(days, name, date)` | A period that an agreement allows. It fails if `days` is negative or the name has no visible letter or digit. |
 | `deadlines(schedule, period, is_banking_day)` | For each due date, its `due`, `debit`, `send_by` and `period`. |
-| `check_plans(plans, period, is_banking_day)` | For each plan, its `deadline`, `send_on`, `is_late()` and `banking_days_late`. |
+| `check_plans(plans, period, is_banking_day)` | For each plan, its `deadline`, `send_on`, `banking_days_owed`, `is_late()` and `banking_days_late`. |
 | `collections(schedule, period, is_banking_day, start, can_send)` | For each due date, its `due`, `debit`, `send_on`, `banking_days_owed`, `delay`, `is_postponed()` and `period`. |
 | `aimed_collections(schedule, period, is_banking_day, start, can_send, spare_days)` | For each due date, its `collection`, `aim_on` and the `spare_days` that it got. |
 
@@ -203,8 +203,8 @@ lookup says, and the proofs rely on Stet's own dates and Unicode tables.
 - A notice sent on `send_by` or earlier precedes the debit and gives the whole period. One sent on
   any later day doesn't.
 - A plan passes exactly when a notice on its day precedes the debit and gives the days owed on that
-  day. Any other is flagged, with the count described above. If it's before the debit, that's how
-  many banking days of notice the payer would lose.
+  day, which are its `banking_days_owed`. Any other is flagged, with the count described above. If
+  it's before the debit, that's how many banking days of notice the payer would lose.
 - No answer rests on a guess: it's the same however either lookup's unknown days turn out.
 - A deadline or a plan fails for an unknown day only if it needs that day, as "The lookup"
   describes. The failure names the first one met.

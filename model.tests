@@ -124,6 +124,7 @@ test "a plan is judged by what's owed on its own day, and unknown days only fail
   owed = if days < 10 and plan.send_on < made { 10 } else { days }
   notice = calendar.days_between(plan.send_on, debit)
   truth = notice_period.check_plan(plan, period, day => calendar.is_open(day))
+  expect truth.banking_days_owed == owed
   expect truth.is_late() == (plan.send_on >= debit or notice < owed)
   if plan.send_on >= debit { return }
   expect truth.banking_days_late == max(0, owed - notice)

@@ -357,6 +357,7 @@ pub data Plan { due: Date, send_on: Date }
 pub type CheckedPlan {
   pub readonly deadline: Deadline,
   pub readonly send_on: Date,
+  pub readonly banking_days_owed: Size,  // To a notice that's sent on that day.
 
   // The banking days after the deadline, up to and including `send_on`. Before a shortened period's
   // agreement, it's those that the notice lacks of the standard. It's 0 for a plan that's in time.
@@ -370,6 +371,11 @@ pub type CheckedPlan {
     } else {
       standard_banking_days
     }
+
+  // Nor is it owed less than the period, or than the standard without an agreement by its day.
+  claim @banking_days_owed >= @deadline.period.banking_days
+  claim @banking_days_owed >= standard_banking_days
+    or (@deadline.period.agreement is some(agreement) and agreement.date <= @send_on)
 
 pub fn CheckedPlan.is_late(self) -> Bool { @banking_days_late > 0 }
 
@@ -432,6 +438,7 @@ pub spec fn is_checked(
   answer.send_on == plan.send_on
     and is_deadline(answer.deadline, plan.due, period, is_banking_day)
     and knows_between(send_by, send_on + 1, is_banking_day)
+    and answer.banking_days_owed == days_owed(period, send_on)
     and answer.is_late() == not gives_notice(send_on, debit, period, is_banking_day)
     and answer.banking_days_late
       == if is_in_force(period, send_on) {
@@ -463,7 +470,7 @@ pub fn check_plan(
   // Before then, a plan is late by just as many banking days as the payer would lose.
   claim if succeeds and result.is_late() and plan.send_on < result.deadline.debit {
     notice = between(plan.send_on.day_number(), result.deadline.debit.day_number(), is_banking_day)
-    notice + result.banking_days_late == days_owed(period, plan.send_on.day_number())
+    notice + result.banking_days_late == result.banking_days_owed
   }
 
   found = deadline(plan.due, period, is_banking_day)
@@ -485,7 +492,7 @@ pub fn check_plan(
     fail :unknown_day(plan.due, Date.from_day_number(day))
   }
 
-  CheckedPlan { deadline: found, send_on: plan.send_on, banking_days_late }
+  CheckedPlan { deadline: found, send_on: plan.send_on, banking_days_owed: owed, banking_days_late }
 }
 
 // Checks each plan, and returns them all in the same order, whether or not they're late.

@@ -18,6 +18,7 @@ test "a plan from before the agreement is late by what it lacks of the standard"
   plans = ([date("2026-06-01")] + days).map(send_on => Plan { due: in_2027("01-29"), send_on })
   answers = check_plans(plans, agreed(3, "2027-01-22"), england_2027)
   expect answers.map(answer => answer.banking_days_late) == [0, 0, 1, 5, 0, 0, 1]
+  expect answers.map(answer => answer.banking_days_owed) == [10, 10, 10, 10, 3, 3, 3]
   for answer in answers {
     expect answer.is_late() == (answer.banking_days_late > 0)
     expect answer.deadline.send_by == in_2027("01-25")
@@ -34,6 +35,7 @@ test "an agreement counts from its own date, even on a Saturday" {
 test "an agreement's date doesn't matter to a plan if the period isn't below the standard" {
   expect not checked("01-29", "2027-01-14", agreed(10, "2099-01-01")).is_late()
   expect checked("01-29", "2027-01-14", agreed(12, "2099-01-01")).banking_days_late == 2
+  expect checked("01-29", "2027-01-14", agreed(12, "2099-01-01")).banking_days_owed == 12
 }
 
 test "a plan from before the agreement fails for the latest unknown day that could count" {

@@ -55,7 +55,7 @@ results="$shortened
   agreement = deadline.period.agreement else panic(\"no agreement\")"
 fields='agreement.name agreement.date period.banking_days period.agreement
   deadline.due deadline.debit deadline.send_by deadline.period
-  checked.deadline checked.send_on checked.banking_days_late
+  checked.deadline checked.send_on checked.banking_days_owed checked.banking_days_late
   collection.due collection.debit collection.send_on collection.banking_days_owed
   collection.delay collection.period
   aimed.collection aimed.aim_on aimed.spare_days'
