@@ -100,6 +100,18 @@ test "the aim day stops at the agreement's date, unless it gives the standard pe
     == "debit 01-29, send 01-25, delay 0, {expected}"
 }
 
+test "going back stops at the first office day that doesn't serve the debit" {
+  // 01-14 gives the standard, but a notice that slipped to any of 01-15 to 01-21 wouldn't.
+  expect aim("01-29", "01-04", each(2, 7, 1_000_000), agreed(3, "2027-01-22"))
+    == "debit 01-29, send 01-25, delay 0, aim 01-22, gets 1"
+}
+
+test "a day before the agreement is used if it's reached and serves" {
+  (due, start, period) = (in_2027("01-29"), in_2027("01-04"), agreed(5, "2027-01-18"))
+  expect summary(aimed_collection(due, period, england_2027, start, day => day.weekday() == 3, 2))
+    == "debit 01-29, send 01-20, delay 0, aim 01-06, gets 2"
+}
+
 test "a debit that waits for the agreement has no spare days" {
   expect aim("01-29", "01-20", 2, agreed(3, "2027-01-27"))
     == "debit 02-02, send 01-27, delay 2, aim 01-27, gets 0"
