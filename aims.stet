@@ -250,6 +250,14 @@ pub fn aimed_collection(
     start <= result.aim_on <= result.collection.send_on and can_send(result.aim_on) == true
   }
 
+  // Every spare day can be used: whichever one the notice slips to, it gives the days owed.
+  claim if succeeds {
+    debit = result.collection.debit.day_number()
+    every day in result.aim_on.day_number()..=result.collection.send_on.day_number() {
+      office_answer(day, can_send) == false or gives_notice(day, debit, period, is_banking_day)
+    }
+  }
+
   // A payer who's told on the aim day only gets less than the standard if that's agreed by then.
   claim if succeeds {
     notice =

@@ -293,7 +293,7 @@ test "aim days agree with the model" (drawn: Case, asked: Spare) {
 
   (send_on, debit) = (answer.collection.send_on, answer.collection.debit)
   var back = case.days_back(send_on, asked)
-  while back.last() is some(day) and not case.could_serve(day, debit) { _ = back.pop() }
+  back.truncate(back.find_where(day => not case.could_serve(day, debit)) else back.size)
   expect answer.aim_on == (back.last() else send_on) and answer.spare_days == back.size
 }
 
