@@ -1,14 +1,5 @@
 # Notes
 
-## Open questions for the owner
-1. Going back by spare days can reach a day before a shortened period's agreement, which is owed the
-   standard. Take 3 days agreed on 2027-01-22, due 01-29 and send 01-25. Two spare days give 01-21,
-   with only 5 banking days of notice, against rule 11. So there the aim day is 01-22, with 1 spare
-   day. Is that what you want?
-2. Seven spare days there give 01-14, which has the full standard period, so it's the aim day, as
-   you asked. But a notice that then slips to 01-15 has to wait for 01-22. Should the aim day stop
-   at the agreement's date there too, so that every spare day can be used?
-
 ## Rules that must always hold
 1. A payer who is told by the send day gets the full period: at least that many banking days lie
    between the send day and the debit, not counting either. The notice always precedes the debit.
@@ -25,7 +16,7 @@
 10. No answer rests on a guess: it's the same however either lookup's unknown days turn out. A call
     fails for an unknown day only if it needs that day.
 11. Nobody gets less than the standard period under an agreement dated after their send day. That
-    goes for a plan that passes and for the aim day too, so the aim day always serves the debit.
+    goes for a plan that passes and for every spare day too.
 12. Every collection can be carried out: its send day serves its debit, which is a banking day and
     never before the due date. README.md says when a day serves a debit.
 13. Nobody waits needlessly for a collection: no earlier debit is served, and no later day serves
@@ -33,6 +24,7 @@
 14. The office's lookup never affects which days count as banking days.
 15. The office can send on the aim day, which is never before the start day or after the send day.
 16. Asking for spare days never changes a collection's debit day, send day or delay.
+17. Every spare day can be used: each office day from the aim day to the send day serves the debit.
 
 ## Other rules
 - The standard period is fixed in the package, since a caller who could choose it could get round

@@ -154,19 +154,18 @@ for as well. A negative number fails with `NegativeSpareDays`.
   or the send day if there's none.
 - `spare_days` is how many such days it went back, which may be fewer than you asked for.
 
-The aim day always serves the debit. Under a shortened period, going back may reach a day that's
-before the agreement and doesn't give the standard period. The aim day is then the office's first
-on or after the agreement's date, with fewer spare days. A day before the agreement that does give
-the standard is used, **but some of its spare days may not serve.** If you miss such an aim day, ask
-again with a new `start`.
+Every spare day can be used: each office day from the aim day to the send day serves the debit.
+Under a shortened period, an office day may be before the agreement and not give the standard. Going
+back stops at the first such day, which isn't counted, so you get fewer spare days. A day before the
+agreement is still used if it's reached and serves.
 
 A call fails with the collection's own `NoCollection` first, and then with one of these. A schedule
 fails at its first due date that has no answer.
 
 | Case | Why |
 |-|-|
-| `unknown_office_day(due, day)` | `day` is the first on the way back that the office's lookup doesn't know. The way back ends at `start`, or once it has met the days that you asked for, whatever the agreement's date. |
-| `unknown_payer_day(due, day)` | The way back ends before the agreement, and the payer's unknown days decide whether that day gives the standard period. `day` is the latest of them. |
+| `unknown_office_day(due, day)` | `day` is the first on the way back that the office's lookup doesn't know. The way back ends at `start`, at an office day that doesn't serve, or once it has met the days that you asked for. |
+| `unknown_payer_day(due, day)` | The way back reaches an office day before the agreement, and the payer's unknown days decide whether it gives the standard period. `day` is the latest of them. |
 
 A million due dates with five spare days each take under a second on simple calendars. The time
 grows with the days gone back, to about 60 ms for one that goes from the year 9999 to the year 0.
@@ -217,8 +216,8 @@ lookup says, and the proofs rely on Stet's own dates and Unicode tables.
 - A collection's days owed, delay and `is_postponed()` are as described above.
 - Asking for spare days never changes a collection, though the call may fail for an unknown day on
   the way back. Any number of them is accepted, unless it's negative.
-- The aim day serves the debit: the office can send on it, it's never before `start` or after the
-  send day, and a notice that's sent on it gives the days owed.
+- The office can send on the aim day, which is never before `start` or after the send day. A notice
+  that's sent on any office day from then to the send day gives the days owed.
 - The aim day, and the number of spare days that it got, are as described above.
 - Every due date and plan gets its own answer, in order. A call fails only for a reason in the
   tables above. The failure says which, and names the first such due date as you gave it.
@@ -233,10 +232,9 @@ lookup says, and the proofs rely on Stet's own dates and Unicode tables.
 - The package doesn't panic or loop forever, unless your lookup does or memory runs out. This rests
   on the `must` lines in notice_period.stet, and a test fails if one is removed.
 
-**Under a shortened period, only the day that's returned is checked against the agreement's date.**
-A notice that goes out on another day may come before the agreement, and give less than the
-standard. That can happen if you send before `send_by` or `send_on` without checking a plan for
-that day, or use a spare day after the aim day.
+**Under a shortened period, sending early isn't always safe.** A day before a deadline's `send_by`,
+or before a collection's `send_on` or `aim_on`, may come before the agreement and give less than the
+standard. Check a plan for that day, or ask for spare days.
 
 ## What's only tested
 - That the standard period is 10 banking days. The proofs would hold for another number.

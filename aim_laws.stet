@@ -7,18 +7,19 @@ proof fn unknown_days_can_only_add(after: Int, before: Int, lookup: readonly fn(
   claim between(after, before, lookup) <= most_between(after, before, lookup)
 }
 
-proof fn still_goes_back_to(
+proof fn an_open_day_adds_one(
+  early: Int,
   day: Int,
-  send_on: Int,
-  wanted: Int,
-  start: Int,
-  office: readonly fn(Date) -> Bool?,
-  outcome: readonly fn(Date) -> Bool?,
+  late: Int,
+  before: Int,
+  lookup: readonly fn(Date) -> Bool?,
 ) {
-  require fills_in(outcome, office), goes_back_to(day, send_on, wanted, start, office)
-  claim goes_back_to(day, send_on, wanted, start, outcome)
+  require early < day <= late < before, is_banking(day, lookup)
+  claim between(early, before, lookup) > between(late, before, lookup)
 
-  known_days_count_the_same(day - 1, send_on, office, outcome)
+  prove between(early, before, lookup) >= between(day - 1, before, lookup)
+  prove between(day - 1, before, lookup) == between(day, before, lookup) + 1
+  prove between(day, before, lookup) >= between(late, before, lookup)
 }
 
 proof fn the_aim_is_still_right(
@@ -36,18 +37,31 @@ proof fn the_aim_is_still_right(
   require is_aim(aim_on, spare_days, found, wanted, payer, start, office)
   claim is_aim(aim_on, spare_days, found, wanted, payer_outcome, start, office_outcome)
 
-  send_on = found.send_on.day_number()
+  (send_on, debit) = (found.send_on.day_number(), found.debit.day_number())
   known_days_count_the_same(aim_on - 1, send_on, office, office_outcome)
   prove every day in start..aim_on {
     if falls_short(day, found, payer) { falls_short(day, found, payer_outcome) }
   }
 
-  prove every day in start..=aim_on {
-    if goes_back_to(day, send_on, wanted, start, office) {
-      goes_back_to(day, send_on, wanted, start, office_outcome)
-    }
+  prove every day in aim_on..=send_on {
+    between(day, debit, payer_outcome) >= between(day, debit, payer)
   } by {
-    still_goes_back_to(day, send_on, wanted, start, office, office_outcome)
+    known_days_still_count(day, debit, payer, payer_outcome)
+  }
+}
+
+// The last day before `end` on which the office is known to send, or `from` if there's none after.
+spec fn last_office_day(from: Int, end: Int, office: readonly fn(Date) -> Bool?) -> Int {
+  decreases end - from
+  claim if from < end { from <= result < end }
+  claim result == from or office_answer(result, office) == true
+  claim every later in result + 1..end { office_answer(later, office) != true }
+
+  if end - 1 <= from { return from }
+  if office_answer(end - 1, office) == true {
+    end - 1
+  } else {
+    last_office_day(from, end - 1, office)
   }
 }
 
@@ -68,10 +82,11 @@ proof fn no_aim_is_earlier(
   claim aim_on <= other
 
   send_on = found.send_on.day_number()
-  unknown_days_can_only_add(other, found.debit.day_number(), payer)
-  prove start <= other and other_spare_days <= wanted
-  prove every furthest in other + 1..=send_on {
-    days_to_spare(furthest, send_on, office) < other_spare_days
+  if other < aim_on {
+    an_open_day_adds_one(other - 1, other, aim_on - 1, send_on, office)
+    next = last_office_day(other, aim_on, office)
+    unknown_days_can_only_add(next, found.debit.day_number(), payer)
+    prove may_come_next(next, aim_on, found, payer, office)
   }
 }
 

@@ -9,9 +9,8 @@ pub type AimedCollection {
   pub readonly collection: Collection,  // The same as with no spare days.
   pub readonly aim_on: Date,            // It serves the debit, as the send day does.
 
-  // The days on which the office can send, from `aim_on` until just before the send day. There may
-  // be fewer than were asked for. If `aim_on` is before a shortened period's agreement, some of
-  // them may not serve the debit.
+  // The days on which the office can send, from `aim_on` until just before the send day. Each of
+  // them serves the debit, and there may be fewer than were asked for.
   pub readonly spare_days: Size,
 }
   // Whatever makes an AimedCollection, aiming early never makes a notice late.
@@ -56,8 +55,51 @@ pub spec fn falls_short(
   most_between(day, found.debit.day_number(), is_banking_day) < days_owed(found.period, day)
 }
 
-// Whether `aim_on` is the earliest day that serves the debit, of those that the office goes back
-// by.
+// Whether going back is known to meet `day`: the office's days after it are all known, each serves
+// the debit, and they don't yet make up the `wanted` spare days.
+pub spec fn is_met(
+  day: Int,
+  found: Collection,
+  wanted: Int,
+  is_banking_day: readonly fn(Date) -> Bool?,
+  start: Int,
+  can_send: readonly fn(Date) -> Bool?,
+) -> Bool {
+  send_on = found.send_on.day_number()
+  start <= day < send_on
+    and knows_between(day, send_on, can_send)
+    and days_to_spare(day + 1, send_on, can_send) < wanted
+    and all_serve(day + 1, found, is_banking_day, can_send)
+}
+
+// Whether each of the office's days, from `from` to the send day, is known to serve the debit.
+pub spec fn all_serve(
+  from: Int,
+  found: Collection,
+  is_banking_day: readonly fn(Date) -> Bool?,
+  can_send: readonly fn(Date) -> Bool?,
+) -> Bool {
+  every day in from..=found.send_on.day_number() {
+    office_answer(day, can_send) == false
+      or gives_notice(day, found.debit.day_number(), found.period, is_banking_day)
+  }
+}
+
+// Whether `next` might be the office's last day before `day`, and might serve the debit.
+pub spec fn may_come_next(
+  next: Int,
+  day: Int,
+  found: Collection,
+  is_banking_day: readonly fn(Date) -> Bool?,
+  can_send: readonly fn(Date) -> Bool?,
+) -> Bool {
+  office_answer(next, can_send) != false
+    and not falls_short(next, found, is_banking_day)
+    and every skipped in next + 1..day { office_answer(skipped, can_send) != true }
+}
+
+// Whether going back ends at `aim_on`, whatever the unknown days are. It ends once it has the
+// `wanted` spare days, or when the office has no earlier day, or its next doesn't serve the debit.
 pub spec fn is_aim(
   aim_on: Int,
   spare_days: Int,
@@ -68,33 +110,32 @@ pub spec fn is_aim(
   can_send: readonly fn(Date) -> Bool?,
 ) -> Bool {
   send_on = found.send_on.day_number()
-  office_answer(aim_on, can_send) == true
-    and gives_notice(aim_on, found.debit.day_number(), found.period, is_banking_day)
+  start <= aim_on <= send_on
+    and office_answer(aim_on, can_send) == true
+    and knows_between(aim_on - 1, send_on, can_send)
+    and all_serve(aim_on, found, is_banking_day, can_send)
     and spare_days == days_to_spare(aim_on, send_on, can_send)
-    and aim_on <= send_on
-    and any furthest in start..=aim_on {
-      goes_back_to(furthest, send_on, wanted, start, can_send) and every day in furthest..aim_on {
-        office_answer(day, can_send) == false or falls_short(day, found, is_banking_day)
-      }
-    }
+    and spare_days <= wanted
+    and (spare_days == wanted or every next in start..aim_on {
+      not may_come_next(next, aim_on, found, is_banking_day, can_send)
+    })
 }
 
 // Whether `day` is the first on the way back that the office's lookup doesn't know.
 pub spec fn office_hides_aim(
   day: Int,
-  send_on: Int,
+  found: Collection,
   wanted: Int,
+  is_banking_day: readonly fn(Date) -> Bool?,
   start: Int,
   can_send: readonly fn(Date) -> Bool?,
 ) -> Bool {
-  start <= day < send_on
-    and office_answer(day, can_send) is none
-    and knows_between(day, send_on, can_send)
-    and days_to_spare(day + 1, send_on, can_send) < wanted
+  office_answer(day, can_send) is none
+    and is_met(day, found, wanted, is_banking_day, start, can_send)
 }
 
-// Whether the payer's unknown days decide if the day that the office goes back to serves the debit,
-// and `day` is the latest of them.
+// Whether the payer's unknown days decide if an office day that's met on the way back serves the
+// debit, and `day` is the latest of them.
 pub spec fn payer_hides_aim(
   day: Int,
   found: Collection,
@@ -107,11 +148,12 @@ pub spec fn payer_hides_aim(
   day < debit
     and not is_known(day, is_banking_day)
     and knows_between(day, debit, is_banking_day)
-    and any furthest in start..day {
-      goes_back_to(furthest, found.send_on.day_number(), wanted, start, can_send)
-        and not is_in_force(found.period, furthest)
-        and not gives_notice(furthest, debit, found.period, is_banking_day)
-        and not falls_short(furthest, found, is_banking_day)
+    and any met in start..day {
+      is_met(met, found, wanted, is_banking_day, start, can_send)
+        and office_answer(met, can_send) == true
+        and not is_in_force(found.period, met)
+        and not gives_notice(met, debit, found.period, is_banking_day)
+        and not falls_short(met, found, is_banking_day)
     }
 }
 
@@ -129,14 +171,14 @@ pub spec fn is_aim_reason(
     :unknown_payer_day(named, day) => named == found.due
       and payer_hides_aim(day.day_number(), found, wanted, is_banking_day, start, can_send)
     :unknown_office_day(named, day) => named == found.due
-      and office_hides_aim(day.day_number(), found.send_on.day_number(), wanted, start, can_send)
+      and office_hides_aim(day.day_number(), found, wanted, is_banking_day, start, can_send)
   }
 }
 
 data Aim { day: DayNumber, spare_days: Size }
 
-// Returns the earliest day that serves the debit, and is at most `wanted` of the office's days
-// before the send day.
+// Goes back from the send day by up to `wanted` of the office's days, for as long as they serve the
+// debit.
 fn find_aim(
   found: Collection,
   wanted: Int,
@@ -168,7 +210,7 @@ fn find_aim(
   }
 
   claim if fails UnknownOfficeDay { day } {
-    office_hides_aim(day, found.send_on.day_number(), wanted, start, can_send)
+    office_hides_aim(day, found, wanted, is_banking_day, start, can_send)
   }
 
   claim if fails UnknownDay { day } {
@@ -176,34 +218,32 @@ fn find_aim(
   }
 
   (send_on, debit) = (found.send_on.day_number(), found.debit.day_number())
-  var furthest = Aim { day: send_on, spare_days: 0 }
-  var safe = furthest  // The furthest that's owed no more than the send day is, and so must serve.
+  var aim = Aim { day: send_on, spare_days: 0 }
+  var given = found.banking_days_owed  // The notice that's known to be given from `aim` back.
   for day in reverse start..send_on {
-    invariant goes_back_to(furthest.day, send_on, wanted, day, can_send)
+    invariant goes_back_to(aim.day, send_on, wanted, day, can_send)
     invariant knows_between(day - 1, send_on, can_send)
-    invariant every shut in day..furthest.day { office_answer(shut, can_send) == false }
-    invariant furthest.spare_days == days_to_spare(furthest.day, send_on, can_send)
-    invariant furthest.spare_days == days_to_spare(day, send_on, can_send)
-    invariant furthest.day <= safe.day <= send_on and office_answer(safe.day, can_send) == true
-    invariant safe.spare_days == days_to_spare(safe.day, send_on, can_send)
-    invariant days_owed(found.period, safe.day) == found.banking_days_owed
-    invariant every early in furthest.day..safe.day {
-      office_answer(early, can_send) == false or not is_in_force(found.period, early)
-    }
+    invariant every shut in day..aim.day { office_answer(shut, can_send) == false }
+    invariant aim.spare_days == days_to_spare(aim.day, send_on, can_send)
+    invariant aim.spare_days == days_to_spare(day, send_on, can_send)
+    invariant found.period.banking_days <= given <= between(aim.day, debit, is_banking_day)
+    invariant all_serve(day, found, is_banking_day, can_send)
 
-    if furthest.spare_days >= wanted { break }
+    if aim.spare_days >= wanted { break }
     is_sending = can_send(Date.from_day_number(day)) else fail UnknownOfficeDay { day }
     if not is_sending { continue }
-    furthest = Aim { day, spare_days: furthest.spare_days + 1 }
-    if found.period.owed_on(day) <= found.banking_days_owed { safe = furthest }
+
+    // An earlier day gives no less notice, but one before the agreement is owed more.
+    owed = found.period.owed_on(day)
+    if owed > given {
+      if not banking_days.has_between(day, debit, owed, is_banking_day) { break }
+      given = owed
+    }
+
+    aim = Aim { day, spare_days: aim.spare_days + 1 }
   }
 
-  if furthest == safe { return safe }
-
-  // It's before the agreement, and so is owed the standard. If it doesn't give that, nor does any
-  // later day before the agreement.
-  owed = found.period.owed_on(furthest.day)
-  if banking_days.has_between(furthest.day, debit, owed, is_banking_day) { furthest } else { safe }
+  aim
 }
 
 // Returns the collection for one due date, and a day to aim for that leaves up to `spare_days`.

@@ -86,23 +86,9 @@ test "a due date with no collection fails as it does without spare days" {
   )
 }
 
-test "the aim day stops at the agreement's date, unless it gives the standard period" {
-  // 01-14 is the last day that gives the standard.
-  (asked, expected) = each(
-    (1, "aim 01-22, gets 1"),
-    (2, "aim 01-22, gets 1"),
-    (6, "aim 01-22, gets 1"),
-    (7, "aim 01-14, gets 7"),
-    (99, "aim 01-04, gets 15"),
-  )
-
-  expect aim("01-29", "01-04", asked, agreed(3, "2027-01-22"))
-    == "debit 01-29, send 01-25, delay 0, {expected}"
-}
-
 test "going back stops at the first office day that doesn't serve the debit" {
   // 01-14 gives the standard, but a notice that slipped to any of 01-15 to 01-21 wouldn't.
-  expect aim("01-29", "01-04", each(2, 7, 1_000_000), agreed(3, "2027-01-22"))
+  expect aim("01-29", "01-04", each(1, 2, 6, 7, 99, 1_000_000), agreed(3, "2027-01-22"))
     == "debit 01-29, send 01-25, delay 0, aim 01-22, gets 1"
 }
 
@@ -124,22 +110,29 @@ test "an agreement's date doesn't matter if the send day is owed the standard or
     == "debit 01-29, send 01-12, delay 0, aim 01-08, gets 2"
 }
 
+// An office that's shut from 2026-12-31 to 01-06.
+fn has_a_break(day: Date) -> Bool {
+  is_weekday(day) and not date("2026-12-31") <= day <= in_2027("01-06")
+}
+
 test "before the agreement, the payer's unknown days are needed just if they decide the aim day" {
   // The payer's calendar knows nine banking days before 01-14, and eleven before 01-18.
   (start, period) = (date("2026-12-01"), agreed(3, "2027-01-07"))
   (thursday, monday) = (in_2027("01-14"), in_2027("01-18"))
-  expect summary(aimed_collection(thursday, period, england_2027, start, is_weekday, 6))
+  expect summary(aimed_collection(thursday, period, england_2027, start, is_weekday, each(6, 7)))
+    == "debit 01-14, send 01-08, delay 0, aim 01-07, gets 1"
+  expect summary(aimed_collection(thursday, period, england_2027, start, has_a_break, 1))
     == "debit 01-14, send 01-08, delay 0, aim 01-07, gets 1"
   expect aimed_collection(
     thursday,
     period,
     england_2027,
     start,
-    is_weekday,
-    7,
+    has_a_break,
+    2,
   ) fails NoCollection.unknown_payer_day(thursday, date("2026-12-31"))
-  expect summary(aimed_collection(monday, period, england_2027, start, is_weekday, 99))
-    == "debit 01-18, send 01-12, delay 0, aim 2026-12-01, gets 30"
+  expect summary(aimed_collection(monday, period, england_2027, start, has_a_break, 99))
+    == "debit 01-18, send 01-12, delay 0, aim 2026-12-01, gets 25"
 
   // Even if 2026-12-31 and 12-30 were banking days, there'd be only eight before 01-11.
   expect summary(

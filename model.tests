@@ -310,7 +310,9 @@ test "an aim day fails for the first unknown office day on the way back, and for
   if truth.collection.is_postponed() { return }
 
   back = case.days_back(send_on, asked)
-  earliest = if back.size < asked { day_at(case.start) } else { back.last() else send_on }
+  stop = back.first_where(day => not case.could_serve(day, truth.collection.debit))
+  earliest =
+    stop else (if back.size < asked { day_at(case.start) } else { back.last() else send_on })
   unknown = hidden.map(days => shifted(send_on, -1 - days))
   if unknown.filter(day => day >= earliest).max() is some(first) {
     expect case.aim(asked, [], unknown) fails NoCollection.unknown_office_day(due, first)
