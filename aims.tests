@@ -140,6 +140,36 @@ test "before the agreement, the payer's unknown days are needed just if they dec
   ) == "debit 01-11, send 01-05, delay 0, aim 01-04, gets 1"
 }
 
+fn office_2027(day: Date) -> Bool? {
+  if day.year == 2027 { is_weekday(day) } else { none }
+}
+
+test "the office's days aren't needed if no day from there back could serve" {
+  (due, start, period) = (in_2027("01-08"), date("2026-12-28"), agreed(3, "2027-01-04"))
+  expect summary(aimed_collection(due, period, england_2027, start, office_2027, 2))
+    == "debit 01-08, send 01-04, delay 0, aim 01-04, gets 0"
+
+  // Friday 01-01 needn't be known either. Going back still ends, at the start or at 12-31.
+  expect summary(
+    aimed_collection(due, period, england_2027, start, day => {
+      if day < in_2027("01-04") { none } else { is_weekday(day) }
+    }, 2)
+  ) == "debit 01-08, send 01-04, delay 0, aim 01-04, gets 0"
+  expect summary(
+    aimed_collection(due, period, england_2027, date("2026-12-01"), day => {
+      if in_2027("01-01") <= day <= in_2027("01-03") { none } else { is_weekday(day) }
+    }, 2)
+  ) == "debit 01-08, send 01-04, delay 0, aim 01-04, gets 0"
+}
+
+test "an office's day that can't serve is needed if it could stop the way back to one that does" {
+  (due, start, period) = (in_2027("01-29"), in_2027("01-04"), agreed(5, "2027-01-18"))
+  unknown = in_2027("01-15")
+  expect aimed_collection(due, period, england_2027, start, day => {
+    if day == unknown { none } else { day.weekday() == 3 }
+  }, 2) fails NoCollection.unknown_office_day(due, unknown)
+}
+
 test "a schedule keeps its order, and each answer names the agreement" {
   (schedule, period) = (["02-26", "01-11"].map(in_2027), agreed(3, "2026-11-02"))
   answers = aimed_collections(schedule, period, england_2027, in_2027("01-04"), is_weekday, 2)

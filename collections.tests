@@ -95,6 +95,47 @@ test "the office needn't know a day that's too late under the standard period" {
   expect summary(answer) == "debit 02-02, send 01-27, 3 owed, delay 2"
 }
 
+// An office that's shut from 2026-12-24 to 01-03.
+fn takes_a_break(day: Date) -> Bool {
+  is_weekday(day) and not date("2026-12-24") <= day <= in_2027("01-03")
+}
+
+test "the payer's days aren't needed from before the first notice could go out" {
+  (due, start, period) = (in_2027("01-08"), date("2026-12-28"), Period.standard())
+  expect collect_by("01-08", start, takes_a_break) == "debit 01-19, send 01-04, 10 owed, delay 7"
+  expect collections([due, due], period, england_2027, start, takes_a_break).size == 2
+  expect collection(due, period, day => {
+    if day <= in_2027("01-15") { england_2027(day) } else { none }
+  }, start, takes_a_break) fails :unknown_payer_day(due, in_2027("01-16"))
+}
+
+test "the payer's days aren't needed once the known ones give what's owed" {
+  (due, start, period) = (in_2027("01-07"), date("2026-11-01"), agreed(3, "2026-11-02"))
+  expect summary(collection(due, period, england_2027, start, takes_a_break))
+    == "debit 01-07, send 2026-12-23, 3 owed, delay 0"
+}
+
+test "the payer's days aren't needed if they can't make up what's owed" {
+  (due, start, period) = (in_2027("01-06"), date("2026-12-30"), agreed(3, "2027-01-04"))
+  expect summary(collection(due, period, england_2027, start, is_weekday))
+    == "debit 01-08, send 01-04, 3 owed, delay 2"
+}
+
+test "a payer's day is needed if it decides whether the debit is kept" {
+  expect collect_by("01-14", date("2026-12-30"), is_weekday) fails :unknown_payer_day(
+    in_2027("01-14"),
+    date("2026-12-31"),
+  )
+}
+
+test "no day is needed if no debit is served however they turn out" {
+  (due, start, period) = (in_2027("01-29"), in_2027("01-04"), Period.standard())
+  problem = NoCollection.no_debit_served(due)
+  expect collection(due, period, _ => none, start, _ => false) fails problem
+  expect collection(due, period, england_2027, date("9999-12-21"), _ => none) fails problem
+  expect collection(due, Period.of(1 << 56), england_2027, start, is_weekday) fails problem
+}
+
 test "unknown days are met on the way to the usual debit, then back from it, then forward" {
   // The office sends on Sunday 01-24 alone, which first serves Monday 02-08.
   in_order = [
