@@ -1,0 +1,78 @@
+// Hides a few days from the package, and compares what it says with each way that they could turn
+// out. model.tests checks the answers that it gives when every day is known.
+
+import time { Date }
+import ./calendars { date }
+import ./notice_period { NoCollection }
+
+// Days are counted from a week before the due date, and are close so that hidden ones often matter.
+type Near = Int where -12 <= it <= 12
+type Days = Int where 0 <= it <= 11
+type Spare = Int where 0 <= it <= 8
+
+data Calendar { has_weekends: Bool, closed_from: Near, closed_for: Days, hidden: [Near; 3] }
+
+data Case { payer: Calendar, office: Calendar, days: Days, made: Near, start: Near, spare: Spare }
+
+const middle = date("2028-01-18")
+
+fn day_at(offset: Int) -> Date { middle.plus_days(offset) else panic("out of dates") }
+
+// Bit n of `outcome` says whether the nth hidden day is open. With no outcome, they're unknown.
+fn Calendar.answer(self, day: Date, outcome: Int?) -> Bool? {
+  offset = time.days_between(middle, day)
+  if @hidden.find_where(hidden => hidden == offset) is some(n) {
+    return ((try outcome) >> n) % 2 == 1
+  }
+
+  not (@has_weekends and day.weekday() > 5)
+    and not @closed_from <= offset < @closed_from + @closed_for
+}
+
+// The whole answer, as text. The payer has the low three bits of `outcome`, and the office the
+// rest.
+fn Case.answer(self, has_spare: Bool, outcome: Int?) -> Text {
+  period = notice_period.shortened_period(@days, "Mandate 4471", day_at(@made))
+  aimed = notice_period.aimed_collection(
+    day_at(7),
+    period,
+    day => @payer.answer(day, outcome),
+    day_at(@start),
+    day => @office.answer(day, outcome.map(bits => bits >> 3)),
+    if has_spare { @spare } else { 0 },
+  )
+
+  found = aimed.collection
+  days = "debit {found.debit}, send {found.send_on}, aim {aimed.aim_on}"
+  "{days}, {found.banking_days_owed} owed, delay {found.delay}, gets {aimed.spare_days}"
+}
+
+fn Case.check(self, has_spare: Bool) {
+  outcomes = List.filled_by(64, outcome => @answer(has_spare, outcome))
+  answer = @answer(has_spare, none) catch NoCollection(problem) {
+    bit = match problem {
+      :unknown_payer_day(_, day) => @payer.hidden.find_where(hidden => day_at(hidden) == day)
+      :unknown_office_day(_, day) =>
+        @office.hidden.find_where(hidden => day_at(hidden) == day).map(n => n + 3)
+      :no_debit_served(_) => none
+    }
+
+    // Two outcomes that differ in that day alone have different answers.
+    flip = 1 << (bit else panic("not a hidden day: {problem}"))
+    expect List.filled_by(64, bits => bits).any(bits => outcomes[bits] != outcomes[bits ^ flip])
+    return
+  }
+
+  expect outcomes.all(outcome => outcome == answer)
+}
+
+test "a collection fails only for a day that could change it, and is never a guess" (case: Case) {
+  Case { ..case, start: each(case.start, -12, -6) }.check(has_spare: false)
+}
+
+// With an early start, and an agreement shortly before the send day, going back reaches that date.
+test "an aim day fails only for a day that could change it, and is never a guess" (case: Case) {
+  days = case.days % 8
+  agreed_lately = Case { ..case, days, made: each(2, 3, 4) - days, start: -12 }
+  each(case, agreed_lately).check(has_spare: true)
+}
