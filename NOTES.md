@@ -13,8 +13,9 @@
    calendar that it passes. Nor can a package that wasn't granted the opt-out.
 8. An importer can read every part of a result, and can't change any, including its agreement.
 9. No input makes the package panic or loop forever, unless the caller's lookup does.
-10. No answer rests on a guess: it's the same however either lookup's unknown days turn out. A call
-    fails for an unknown day only if it needs that day.
+10. No answer rests on a guess: it's the same however either lookup's unknown days turn out. Nor is
+    an answer withheld for unknown days that can't change it, and the day that a collection's
+    failure names is one that could.
 11. Nobody gets less than the standard period under an agreement dated after their send day. That
     goes for a plan that passes and for every spare day too.
 12. Every collection can be carried out: its send day serves its debit, which is a banking day and
@@ -34,12 +35,9 @@
 - A period's number of days that's negative, or above 2^56, fails with `out_of_range`.
 - An agreement's name is kept as it's written, without trimming. Letters and digits are Unicode's
   letters and decimal digits, so other numerals, such as "½", "①" or "Ⅷ", aren't a name alone.
-- An unknown day that's met on the way back from the debit is reported at once, even if the period
-  is too long to fit after 0000-01-01. That date isn't needed then, as no send day comes before it.
+- A deadline reports an unknown day on the way back from the debit at once, even if the period is
+  too long to fit after 0000-01-01. That date isn't needed then, as no send day comes before it.
 - A schedule may be empty or unsorted, and may repeat a date. Today's date plays no part, so a
   deadline may already have passed.
-- A collection's calendar with no banking day on or after the due date fails as having no debit
-  that's served. So does an office that's known never to send from the start day on, even if the
-  payer's lookup ends some time after the usual debit day.
 - Spare days have no upper limit. A negative number is refused before either lookup is asked, even
   for an empty schedule.

@@ -135,12 +135,14 @@ date that has no answer, with a `NoCollection`, whose `due` is the due date as y
 
 | Case | Why |
 |-|-|
-| `no_debit_served(due)` | No debit up to 9999-12-31 is served. |
-| `unknown_payer_day(due, day)`, `unknown_office_day(due, day)` | That lookup doesn't know a needed day. `day` is the first one met, going forward from the due date to the usual debit day, then back from it, and then forward through the later debits. For each debit, the latest day that could serve it comes first. |
+| `no_debit_served(due)` | No debit up to 9999-12-31 is served, however the unknown days turn out. |
+| `unknown_payer_day(due, day)`, `unknown_office_day(due, day)` | The answer depends on unknown days, and `day` is one that could change it. |
 
-No day after the debit is needed. A kept debit needs no day before both `send_on` and the due date,
-and a postponed one none before both `start` and the due date. The office may be asked about a day
-that couldn't serve anyway, but needn't know it.
+A collection gives its answer whenever that's the same however the unknown days turn out. Otherwise
+it works out the debit and the send day as if they were all open, and names the first unknown day
+that those rest on. It goes forward from the due date to the usual debit day, back from there to the
+send day if the known days don't give what's owed, and forward to the debit. The office's send day
+comes last. Either lookup may be asked about days that it needn't know.
 
 A million collections with the standard period take under a second on simple calendars, if they're
 kept or put off by a few weeks. A search that runs on to 9999-12-31 takes about 50 ms.
@@ -207,10 +209,6 @@ lookup says, and the proofs rely on Stet's own dates and Unicode tables.
 - No answer rests on a guess: it's the same however either lookup's unknown days turn out.
 - A deadline or a plan fails for an unknown day only if it needs that day, as "The lookup"
   describes. The failure names the first one met.
-- A collection should also fail only for a day that it needs, but just part of that is proved: it
-  never fails for a day that "Collections" says isn't needed. **It can still fail for a day that
-  wouldn't change the answer**, as when the payer's lookup doesn't know a day before the office
-  reopens. REVIEWS.md has examples.
 - Every collection can be carried out: `send_on` serves its debit, which is a banking day and never
   before the due date. No earlier debit is served, and no later day serves this one.
 - A collection's days owed, delay and `is_postponed()` are as described above.
@@ -242,7 +240,7 @@ standard. Check a plan for that day, or ask for spare days.
   tried for every character. Two letters that show as a blank are listed by hand, so another may be
   missing.
 - The wording of each failure.
-- Which unknown day a collection's failure names, when it needs several.
+- That a collection fails only for a day that could change its answer, and which of several it names.
 - That an importer's ban refuses `shortened_period`, and that another package needs a grant for it.
 - That an importer can't forge a `Period`, or call the private module that counts without one.
 - That nothing else is public. A new call, constant, format or module fails test/interface.sh until

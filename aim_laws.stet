@@ -3,10 +3,6 @@
 
 part of notice_period
 
-proof fn unknown_days_can_only_add(after: Int, before: Int, lookup: readonly fn(Date) -> Bool?) {
-  claim between(after, before, lookup) <= most_between(after, before, lookup)
-}
-
 proof fn an_open_day_adds_one(
   early: Int,
   day: Int,
@@ -40,7 +36,9 @@ proof fn the_aim_is_still_right(
   (send_on, debit) = (found.send_on.day_number(), found.debit.day_number())
   known_days_count_the_same(aim_on - 1, send_on, office, office_outcome)
   prove every day in start..aim_on {
-    if falls_short(day, found, payer) { falls_short(day, found, payer_outcome) }
+    most_between(day, debit, payer_outcome) <= most_between(day, debit, payer)
+  } by {
+    closed_days_stay_closed(day, debit, payer, payer_outcome)
   }
 
   prove every day in aim_on..=send_on {

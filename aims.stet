@@ -46,15 +46,6 @@ pub spec fn goes_back_to(
     and (got == wanted or every earlier in start..day { office_answer(earlier, can_send) == false })
 }
 
-// Whether a notice that's sent on `day` gives less than is owed, whatever the unknown days are.
-pub spec fn falls_short(
-  day: Int,
-  found: Collection,
-  is_banking_day: readonly fn(Date) -> Bool?,
-) -> Bool {
-  most_between(day, found.debit.day_number(), is_banking_day) < days_owed(found.period, day)
-}
-
 // Whether going back is known to meet `day`: the office's days after it are all known, each serves
 // the debit, and they don't yet make up the `wanted` spare days.
 pub spec fn is_met(
@@ -94,7 +85,7 @@ pub spec fn may_come_next(
   can_send: readonly fn(Date) -> Bool?,
 ) -> Bool {
   office_answer(next, can_send) != false
-    and not falls_short(next, found, is_banking_day)
+    and not falls_short(next, found.debit.day_number(), found.period, is_banking_day)
     and every skipped in next + 1..day { office_answer(skipped, can_send) != true }
 }
 
@@ -153,7 +144,7 @@ pub spec fn payer_hides_aim(
         and office_answer(met, can_send) == true
         and not is_in_force(found.period, met)
         and not gives_notice(met, debit, found.period, is_banking_day)
-        and not falls_short(met, found, is_banking_day)
+        and not falls_short(met, debit, found.period, is_banking_day)
     }
 }
 
@@ -175,6 +166,7 @@ pub spec fn is_aim_reason(
   }
 }
 
+data UnknownOfficeDay { day: DayNumber }
 data Aim { day: DayNumber, spare_days: Size }
 
 // Goes back from the send day by up to `wanted` of the office's days, for as long as they serve the

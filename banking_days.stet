@@ -140,6 +140,38 @@ pub fn count_through(
   counted
 }
 
+// How many days might be banking days, and the latest of them that's unknown.
+pub data Tally { possible: Size, unknown: DayNumber? }
+
+// Tallies the days between two days, not counting either end.
+pub fn tally(
+  after: DayNumber,
+  before: DayNumber,
+  is_banking_day: readonly fn(Date) -> Bool?,
+) -> Tally {
+  claim result.possible == most_between(after, before, is_banking_day)
+  claim result.possible <= max(0, before - after - 1)
+  claim if result.unknown is some(day) {
+    after < day < before and not is_known(day, is_banking_day)
+  }
+
+  claim knows_between(result.unknown else after, before, is_banking_day)
+
+  var possible = 0
+  var unknown: DayNumber? = none
+  for day in after + 1..before {
+    invariant possible == most_between(after, day, is_banking_day)
+    invariant if unknown is some(met) { after < met < day and not is_known(met, is_banking_day) }
+    invariant knows_between(unknown else after, day, is_banking_day)
+
+    answer = is_banking_day(Date.from_day_number(day))
+    if answer != false { possible += 1 }
+    if answer is none { unknown = day }
+  }
+
+  Tally { possible, unknown }
+}
+
 // Returns how many banking days are lacking for `required` to lie between two days, not counting
 // either end. It fails only if unknown days could change that, and then with the latest of them.
 pub fn shortfall(

@@ -33,7 +33,7 @@ pub fn Collection.is_postponed(self) -> Bool { @delay > 0 }
 pub type NoCollection =
   // No debit up to 9999-12-31 is served.
   | no_debit_served(Date)
-  // The answer needs a day that this lookup doesn't know, and it's the first that was met.
+  // This lookup doesn't know a day that could change the answer.
   | unknown_payer_day(due: Date, day: Date)
   | unknown_office_day(due: Date, day: Date)
 
@@ -53,6 +53,16 @@ pub spec fn office_answer(day: Int, can_send: readonly fn(Date) -> Bool?) -> Boo
   can_send(time.date_of_epoch_day(day))
 }
 
+// Whether a notice that's sent on `day` gives less than is owed, whatever the unknown days are.
+pub spec fn falls_short(
+  day: Int,
+  debit: Int,
+  period: Period,
+  is_banking_day: readonly fn(Date) -> Bool?,
+) -> Bool {
+  most_between(day, debit, is_banking_day) < days_owed(period, day)
+}
+
 // Whether each day from `from` on is known not to serve `debit`, whatever the unknown days are.
 pub spec fn none_serves(
   from: Int,
@@ -62,9 +72,7 @@ pub spec fn none_serves(
   can_send: readonly fn(Date) -> Bool?,
 ) -> Bool {
   every day in from..debit {
-    office_answer(day, can_send) == false
-      or (knows_between(day, debit, is_banking_day)
-        and not gives_notice(day, debit, period, is_banking_day))
+    office_answer(day, can_send) == false or falls_short(day, debit, period, is_banking_day)
   }
 }
 
@@ -83,7 +91,7 @@ pub spec fn none_is_served(
 }
 
 // Whether `debit` is the earliest that's served and `send_on` the latest day that serves it, so
-// long as the office can send on that day.
+// long as every unknown day turns out to be open.
 pub spec fn is_best(
   debit: Int,
   send_on: Int,
@@ -94,9 +102,10 @@ pub spec fn is_best(
   can_send: readonly fn(Date) -> Bool?,
 ) -> Bool {
   due <= debit
-    and is_banking(debit, is_banking_day)
-    and start <= send_on
-    and gives_notice(send_on, debit, period, is_banking_day)
+    and not is_closed(debit, is_banking_day)
+    and start <= send_on < debit
+    and office_answer(send_on, can_send) != false
+    and not falls_short(send_on, debit, period, is_banking_day)
     and none_is_served(due, debit, period, is_banking_day, start, can_send)
     and none_serves(send_on + 1, debit, period, is_banking_day, can_send)
 }
@@ -116,27 +125,25 @@ pub spec fn is_delay(
   }
 }
 
-// Whether the search gets as far as the payer's `day` without an answer or an unknown day, going
-// forward from the due date, or back from the usual debit day.
-pub spec fn collecting_reaches(
+// Whether the best debit and send day rest on the payer's unknown `day`. They do if it counts
+// toward the delay, or is the latest before the due date in a notice that the known days don't make
+// up.
+pub spec fn rests_on(
   day: Int,
+  debit: Int,
+  send_on: Int,
   due: Int,
   period: Period,
   is_banking_day: readonly fn(Date) -> Bool?,
-  start: Int,
-  can_send: readonly fn(Date) -> Bool?,
 ) -> Bool {
-  going_forward = due <= day
-    and knows_between(due - 1, day, is_banking_day)
-    and none_is_served(due, day, period, is_banking_day, start, can_send)
-  going_back = any usual in due..=last_day {
-    moves_to(due, usual, is_banking_day)
-      and start < day < usual
-      and knows_between(day, usual, is_banking_day)
-      and none_serves(day, usual, period, is_banking_day, can_send)
-  }
-
-  going_forward or going_back
+  not is_known(day, is_banking_day)
+    and if day >= due {
+      day <= debit and knows_between(due - 1, day, is_banking_day)
+    } else {
+      send_on < day
+        and knows_between(day, due, is_banking_day)
+        and not gives_notice(send_on, debit, period, is_banking_day)
+    }
 }
 
 // Whether `problem` says why this due date has no collection, and names it as the caller gave it.
@@ -152,9 +159,12 @@ pub spec fn is_collection_reason(
   match problem {
     :no_debit_served(named) => named == due
       and none_is_served(due_day, last_day + 1, period, is_banking_day, start_day, can_send)
-    :unknown_payer_day(named, day) => named == due
-      and not is_known(day.day_number(), is_banking_day)
-      and collecting_reaches(day.day_number(), due_day, period, is_banking_day, start_day, can_send)
+    :unknown_payer_day(named, day) => named == due and any debit in due_day..=last_day {
+      any send_on in start_day..debit {
+        is_best(debit, send_on, due_day, period, is_banking_day, start_day, can_send)
+          and rests_on(day.day_number(), debit, send_on, due_day, period, is_banking_day)
+      }
+    }
 
     // It would be the send day, if the office could send on it.
     :unknown_office_day(named, day) => named == due
@@ -178,6 +188,8 @@ pub spec fn is_collection(
   answer.due == due
     and answer.period == period
     and office_answer(send_on, can_send) == true
+    and is_banking(debit, is_banking_day)
+    and gives_notice(send_on, debit, period, is_banking_day)
     and is_best(
       debit,
       send_on,
@@ -191,77 +203,113 @@ pub spec fn is_collection(
     and is_delay(answer.delay, due.day_number(), debit, is_banking_day)
 }
 
-data UnknownOfficeDay { day: DayNumber }
+// The searches below take each unknown day to be open. An open day can only help, so no outcome
+// gives an earlier debit, or a later send day for it. What they find is the answer in every
+// outcome, unless it rests on an unknown day, and then they say which.
+type Doubt = payer(DayNumber) | office(DayNumber)
 
-// Returns the latest day that serves `debit`.
+data Chance { day: DayNumber, is_known: Bool }
+
+// Returns the first day from `from` on that might be open, in either calendar.
+fn first_chance(from: DayNumber, is_open: readonly fn(Date) -> Bool?) -> Chance? {
+  claim if result is some(found) {
+    from <= found.day
+      and not is_closed(found.day, is_open)
+      and found.is_known == is_known(found.day, is_open)
+  }
+
+  claim every day in from..(result?.day else last_day + 1) { is_closed(day, is_open) }
+
+  for day in from..=last_day {
+    answer = is_open(Date.from_day_number(day))
+    if answer != false { return Chance { day, is_known: answer is not none } }
+  }
+
+  none
+}
+
+data Sending { day: DayNumber, doubt: Doubt? }
+
+// Whether `found` is known to serve the debit, or else names a day that decides that.
+spec fn has_right_doubt(
+  found: Sending,
+  debit: Int,
+  period: Period,
+  is_banking_day: readonly fn(Date) -> Bool?,
+  can_send: readonly fn(Date) -> Bool?,
+) -> Bool {
+  is_enough = gives_notice(found.day, debit, period, is_banking_day)
+  match found.doubt {
+    none => is_enough and office_answer(found.day, can_send) == true
+    some(:office(day)) => day == found.day and office_answer(day, can_send) is none
+    some(:payer(day)) => not is_enough
+      and found.day < day < debit
+      and not is_known(day, is_banking_day)
+      and knows_between(day, debit, is_banking_day)
+  }
+}
+
+// Returns the latest day that might serve `debit`.
 fn latest_serving(
   debit: DayNumber,
   period: Period,
   is_banking_day: readonly fn(Date) -> Bool?,
   start: DayNumber,
   can_send: readonly fn(Date) -> Bool?,
-) -> DayNumber? {
-  claim if succeeds {
-    if result is some(found) {
-      start <= found
-        and office_answer(found, can_send) == true
-        and gives_notice(found, debit, period, is_banking_day)
-        and none_serves(found + 1, debit, period, is_banking_day, can_send)
-    } else {
-      none_serves(start, debit, period, is_banking_day, can_send)
-    }
-  }
-
-  claim if fails UnknownOfficeDay { day: unknown } {
-    start <= unknown
-      and office_answer(unknown, can_send) is none
-      and gives_notice(unknown, debit, period, is_banking_day)
-      and none_serves(unknown + 1, debit, period, is_banking_day, can_send)
-  }
-
-  claim if fails UnknownDay { day: unknown } {
-    start < unknown < debit
-      and not is_known(unknown, is_banking_day)
-      and knows_between(unknown, debit, is_banking_day)
-      and none_serves(unknown, debit, period, is_banking_day, can_send)
+) -> Sending? {
+  claim if result is some(found) {
+    start <= found.day < debit
+      and office_answer(found.day, can_send) != false
+      and not falls_short(found.day, debit, period, is_banking_day)
+      and none_serves(found.day + 1, debit, period, is_banking_day, can_send)
+      and has_right_doubt(found, debit, period, is_banking_day, can_send)
+  } else {
+    none_serves(start, debit, period, is_banking_day, can_send)
   }
 
   most_owed = period.owed_on(start)
-  var notice = 0
+  var certain = 0, possible = 0
+  var unknown: DayNumber? = none
   for day in reverse start..debit {
-    invariant 0 <= notice <= most_owed and notice <= between(day - 1, debit, is_banking_day)
+    invariant 0 <= certain <= min(most_owed, between(day - 1, debit, is_banking_day))
+    invariant certain <= possible <= most_between(day - 1, debit, is_banking_day)
     invariant day <= start
-      or notice == most_owed
-      or (notice == between(day - 1, debit, is_banking_day)
-        and knows_between(day - 1, debit, is_banking_day))
+      or certain == most_owed
+      or (certain == between(day - 1, debit, is_banking_day)
+        and possible == most_between(day - 1, debit, is_banking_day)
+        and knows_between(unknown else day - 1, debit, is_banking_day))
+    invariant if unknown is some(met) {
+      day <= met < debit and not is_known(met, is_banking_day)
+    } else {
+      certain == possible
+    }
 
-    if notice >= period.owed_on(day) {
-      is_sending = can_send(Date.from_day_number(day)) else fail UnknownOfficeDay { day }
-      if is_sending { return day }
+    invariant none_serves(day, debit, period, is_banking_day, can_send)
+
+    owed = period.owed_on(day)
+    if possible >= owed {
+      is_sending = can_send(Date.from_day_number(day))
+      if is_sending != false {
+        if certain < owed and unknown is some(met) { return Sending { day, doubt: :payer(met) } }
+        return Sending { day, doubt: if is_sending is none { :office(day) } else { none } }
+      }
     }
 
     // The payer's day only matters if an earlier notice could need it.
-    if day > start and notice < most_owed and look_up(day, is_banking_day) { notice += 1 }
+    if day > start and certain < most_owed {
+      is_open = is_banking_day(Date.from_day_number(day))
+      if is_open == true { certain += 1 }
+      if is_open != false { possible += 1 }
+      if is_open is none and unknown is none { unknown = day }
+    }
   }
 
   none
 }
 
-// Returns the first day from `start` on that the office isn't known to be shut.
-fn first_chance(start: DayNumber, can_send: readonly fn(Date) -> Bool?) -> DayNumber? {
-  claim if result is some(found) { start <= found and office_answer(found, can_send) != false }
-  claim every day in start..(result else last_day + 1) { office_answer(day, can_send) == false }
+data Served { debit: DayNumber, send_on: DayNumber, delay: Size, doubt: Doubt? }
 
-  for day in start..=last_day {
-    if can_send(Date.from_day_number(day)) != false { return day }
-  }
-
-  none
-}
-
-data Served { debit: DayNumber, send_on: DayNumber, delay: Size }
-
-// Returns the earliest banking day that's served, on or after `due`.
+// Returns the earliest debit that might be served, on or after `due`.
 fn earliest_served(
   due: DayNumber,
   period: Period,
@@ -269,53 +317,66 @@ fn earliest_served(
   start: DayNumber,
   can_send: readonly fn(Date) -> Bool?,
 ) -> Served? {
-  claim if succeeds {
-    if result is some(found) {
-      office_answer(found.send_on, can_send) == true
-        and is_best(found.debit, found.send_on, due, period, is_banking_day, start, can_send)
+  claim if result is some(found) {
+    is_best(found.debit, found.send_on, due, period, is_banking_day, start, can_send)
+  } else {
+    none_is_served(due, last_day + 1, period, is_banking_day, start, can_send)
+  }
+
+  claim if result is some(found) {
+    match found.doubt {
+      none => office_answer(found.send_on, can_send) == true
+        and is_banking(found.debit, is_banking_day)
+        and gives_notice(found.send_on, found.debit, period, is_banking_day)
         and is_delay(found.delay, due, found.debit, is_banking_day)
-    } else {
-      none_is_served(due, last_day + 1, period, is_banking_day, start, can_send)
+      some(:office(day)) => day == found.send_on and office_answer(day, can_send) is none
+      some(:payer(day)) => rests_on(day, found.debit, found.send_on, due, period, is_banking_day)
     }
   }
 
-  claim if fails UnknownOfficeDay { day } {
-    office_answer(day, can_send) is none and any debit in due..=last_day {
-      is_best(debit, day, due, period, is_banking_day, start, can_send)
-    }
-  }
-
-  claim if fails UnknownDay { day } {
-    not is_known(day, is_banking_day)
-      and collecting_reaches(day, due, period, is_banking_day, start, can_send)
-  }
-
-  usual = try banking_days.on_or_after(due, is_banking_day)
-  if latest_serving(usual, period, is_banking_day, start, can_send) is some(send_on) {
-    return Served { debit: usual, send_on, delay: 0 }
+  usual = try first_chance(due, is_banking_day)
+  var doubt: Doubt? = if usual.is_known { none } else { :payer(usual.day) }
+  if latest_serving(usual.day, period, is_banking_day, start, can_send) is some(send) {
+    return Served { debit: usual.day, send_on: send.day, delay: 0, doubt: doubt else send.doubt }
   }
 
   // Searching back from every later debit could take hours. So this counts the notice that the
   // office's first chance would give, and only searches once that could be enough.
-  first = try first_chance(start, can_send)
+  first = (try first_chance(start, can_send)).day
+  so_far = banking_days.tally(first, usual.day, is_banking_day)
+  var notice = so_far.possible + Int(first < usual.day), delay = 0
+  for debit in usual.day + 1..last_day + 1 {
+    invariant notice == most_between(first, debit, is_banking_day)
+    invariant match doubt {
+      none => knows_between(due - 1, debit, is_banking_day)
+        and delay == between(usual.day, debit, is_banking_day)
+      some(:office(_)) => false
+      some(:payer(day)) => due <= day < debit
+        and not is_known(day, is_banking_day)
+        and knows_between(due - 1, day, is_banking_day)
+    }
 
-  // The search from the usual day has already met these days, so counting them needs no new ones.
-  prove knows_between(first, usual + 1, is_banking_day)
-
-  var notice = banking_days.count_through(first, usual, is_banking_day), delay = 0
-  for debit in usual + 1..last_day + 1 {
-    invariant notice == between(first, debit, is_banking_day)
-    invariant delay == between(usual, debit, is_banking_day)
-    invariant knows_between(first, debit, is_banking_day)
-    invariant knows_between(due - 1, debit, is_banking_day)
     invariant none_is_served(due, debit, period, is_banking_day, start, can_send)
+    invariant has_no_surplus(debit, period, is_banking_day, start, can_send)
 
-    if not look_up(debit, is_banking_day) { continue }
+    is_open = is_banking_day(Date.from_day_number(debit))
+    if is_open == false { continue }
+    if is_open is none and doubt is none { doubt = :payer(debit) }
     delay += 1
     if debit <= first { continue }
     if notice >= period.banking_days {
-      if latest_serving(debit, period, is_banking_day, first, can_send) is some(send_on) {
-        return Served { debit, send_on, delay }
+      if latest_serving(debit, period, is_banking_day, first, can_send) is some(send) {
+        // A debit that's put off has no notice to spare, so it rests on each day of it. An unknown
+        // one before the usual debit day is named ahead of one after it.
+        if usual.is_known and so_far.unknown is some(day) and day > send.day {
+          proof an_unknown_day_may_add_one(send.day, day, debit, is_banking_day)
+          prove most_between(send.day, debit, is_banking_day) <= days_owed(period, send.day)
+          prove day < due
+          prove rests_on(day, debit, send.day, due, period, is_banking_day)
+          doubt = :payer(day)
+        }
+
+        return Served { debit, send_on: send.day, delay, doubt: doubt else send.doubt }
       }
 
       // `first` would have served by now, unless a lookup has changed its answers.
@@ -326,6 +387,20 @@ fn earliest_served(
   }
 
   none
+}
+
+// Whether no day on which the office might send could give more notice of `debit` than is owed.
+spec fn has_no_surplus(
+  debit: Int,
+  period: Period,
+  is_banking_day: readonly fn(Date) -> Bool?,
+  start: Int,
+  can_send: readonly fn(Date) -> Bool?,
+) -> Bool {
+  every day in start..debit {
+    office_answer(day, can_send) == false
+      or most_between(day, debit, is_banking_day) <= days_owed(period, day)
+  }
 }
 
 // Returns the collection for one due date.
@@ -358,16 +433,15 @@ pub fn collection(
       == not moves_to(due.day_number(), result.debit.day_number(), is_banking_day)
   }
 
-  found = {
-    earliest_served(due.day_number(), period, is_banking_day, start.day_number(), can_send)
-  } catch problem {
-    match problem {
-      UnknownDay { day } => fail :unknown_payer_day(due, Date.from_day_number(day))
-      UnknownOfficeDay { day } => fail :unknown_office_day(due, Date.from_day_number(day))
+  served = earliest_served(due.day_number(), period, is_banking_day, start.day_number(), can_send)
+    else fail :no_debit_served(due)
+  if served.doubt is some(doubt) {
+    match doubt {
+      :payer(day) => fail :unknown_payer_day(due, Date.from_day_number(day))
+      :office(day) => fail :unknown_office_day(due, Date.from_day_number(day))
     }
   }
 
-  served = found else fail :no_debit_served(due)
   Collection {
     due,
     debit: Date.from_day_number(served.debit),

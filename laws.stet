@@ -35,6 +35,37 @@ proof fn known_days_still_count(
   claim between(after, before, outcome) >= between(after, before, lookup)
 }
 
+proof fn closed_days_stay_closed(
+  after: Int,
+  before: Int,
+  lookup: readonly fn(Date) -> Bool?,
+  outcome: readonly fn(Date) -> Bool?,
+) {
+  require fills_in(outcome, lookup)
+  claim most_between(after, before, outcome) <= most_between(after, before, lookup)
+}
+
+proof fn unknown_days_can_only_add(after: Int, before: Int, lookup: readonly fn(Date) -> Bool?) {
+  claim between(after, before, lookup) <= most_between(after, before, lookup)
+}
+
+proof fn an_unknown_day_may_add_one(
+  after: Int,
+  day: Int,
+  before: Int,
+  lookup: readonly fn(Date) -> Bool?,
+) {
+  require after < day < before, not is_known(day, lookup)
+  claim between(after, before, lookup) < most_between(after, before, lookup)
+  decreases before - after
+
+  if after + 1 < day {
+    an_unknown_day_may_add_one(after + 1, day, before, lookup)
+  } else {
+    unknown_days_can_only_add(day, before, lookup)
+  }
+}
+
 pub proof fn no_deadline_is_a_guess(
   due: Date,
   period: Period,
