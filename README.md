@@ -161,12 +161,13 @@ Under a shortened period, an office day may be before the agreement and not give
 back stops at the first such day, which isn't counted, so you get fewer spare days. A day before the
 agreement is still used if it's reached and serves.
 
-A call fails with the collection's own `NoCollection` first, and then with one of these. A schedule
-fails at its first due date that has no answer.
+A call gives its answer whenever that's the same however the unknown days turn out. Otherwise it
+fails with the collection's own `NoCollection` first, and then with one of these, in this order. A
+schedule fails at its first due date that has no answer.
 
 | Case | Why |
 |-|-|
-| `unknown_office_day(due, day)` | `day` is the first on the way back that the office's lookup doesn't know. The way back ends at `start`, at an office day that doesn't serve, or once it has met the days that you asked for. |
+| `unknown_office_day(due, day)` | `day` is the first on the way back that the office's lookup doesn't know, and it could change the aim day or the count. |
 | `unknown_payer_day(due, day)` | The way back reaches an office day before the agreement, and the payer's unknown days decide whether it gives the standard period. `day` is the latest of them. |
 
 A million due dates with five spare days each take under a second on simple calendars. The time

@@ -46,8 +46,8 @@ pub spec fn goes_back_to(
     and (got == wanted or every earlier in start..day { office_answer(earlier, can_send) == false })
 }
 
-// Whether going back is known to meet `day`: the office's days after it are all known, each serves
-// the debit, and they don't yet make up the `wanted` spare days.
+// Whether going back meets `day`, if the payer's unknown days are open: the office's days after it
+// are all known, none falls short, and they don't yet make up the `wanted` spare days.
 pub spec fn is_met(
   day: Int,
   found: Collection,
@@ -56,11 +56,14 @@ pub spec fn is_met(
   start: Int,
   can_send: readonly fn(Date) -> Bool?,
 ) -> Bool {
-  send_on = found.send_on.day_number()
+  (send_on, debit) = (found.send_on.day_number(), found.debit.day_number())
   start <= day < send_on
     and knows_between(day, send_on, can_send)
     and days_to_spare(day + 1, send_on, can_send) < wanted
-    and all_serve(day + 1, found, is_banking_day, can_send)
+    and every later in day + 1..=send_on {
+      office_answer(later, can_send) == false
+        or not falls_short(later, debit, found.period, is_banking_day)
+    }
 }
 
 // Whether each of the office's days, from `from` to the send day, is known to serve the debit.
@@ -112,7 +115,8 @@ pub spec fn is_aim(
     })
 }
 
-// Whether `day` is the first on the way back that the office's lookup doesn't know.
+// Whether `day` is the first on the way back that the office's lookup doesn't know, and the way
+// back might go on to it or past it.
 pub spec fn office_hides_aim(
   day: Int,
   found: Collection,
@@ -123,6 +127,9 @@ pub spec fn office_hides_aim(
 ) -> Bool {
   office_answer(day, can_send) is none
     and is_met(day, found, wanted, is_banking_day, start, can_send)
+    and any next in start..=day {
+      may_come_next(next, day + 1, found, is_banking_day, can_send)
+    }
 }
 
 // Whether the payer's unknown days decide if an office day that's met on the way back serves the
@@ -141,6 +148,7 @@ pub spec fn payer_hides_aim(
     and knows_between(day, debit, is_banking_day)
     and any met in start..day {
       is_met(met, found, wanted, is_banking_day, start, can_send)
+        and all_serve(met + 1, found, is_banking_day, can_send)
         and office_answer(met, can_send) == true
         and not is_in_force(found.period, met)
         and not gives_notice(met, debit, found.period, is_banking_day)
@@ -168,6 +176,41 @@ pub spec fn is_aim_reason(
 
 data UnknownOfficeDay { day: DayNumber }
 data Aim { day: DayNumber, spare_days: Size }
+
+// Whether the office's last day, up to and including `from`, might serve the debit.
+fn may_go_on(
+  from: DayNumber,
+  found: Collection,
+  is_banking_day: readonly fn(Date) -> Bool?,
+  start: DayNumber,
+  can_send: readonly fn(Date) -> Bool?,
+) -> Bool {
+  proved require from < found.debit.day_number()
+  claim result == any next in start..=from {
+    may_come_next(next, from + 1, found, is_banking_day, can_send)
+  }
+
+  debit = found.debit.day_number()
+  var notice = banking_days.tally(from, debit, is_banking_day).possible
+  for day in reverse start..from + 1 {
+    invariant notice == most_between(day - 1, debit, is_banking_day)
+    invariant every later in day..from + 1 {
+      office_answer(later, can_send) != true
+        and not may_come_next(later, from + 1, found, is_banking_day, can_send)
+    }
+
+    is_sending = can_send(Date.from_day_number(day))
+    if is_sending != false and notice >= found.period.owed_on(day) {
+      prove may_come_next(day, from + 1, found, is_banking_day, can_send)
+      return true
+    }
+
+    if is_sending == true { break }
+    if is_banking_day(Date.from_day_number(day)) != false { notice += 1 }
+  }
+
+  false
+}
 
 // Goes back from the send day by up to `wanted` of the office's days, for as long as they serve the
 // debit.
@@ -211,28 +254,51 @@ fn find_aim(
 
   (send_on, debit) = (found.send_on.day_number(), found.debit.day_number())
   var aim = Aim { day: send_on, spare_days: 0 }
-  var given = found.banking_days_owed  // The notice that's known to be given from `aim` back.
+  var unagreed: DayNumber? = none  // The first day met that's before the agreement, and owed more.
   for day in reverse start..send_on {
     invariant goes_back_to(aim.day, send_on, wanted, day, can_send)
     invariant knows_between(day - 1, send_on, can_send)
     invariant every shut in day..aim.day { office_answer(shut, can_send) == false }
     invariant aim.spare_days == days_to_spare(aim.day, send_on, can_send)
     invariant aim.spare_days == days_to_spare(day, send_on, can_send)
-    invariant found.period.banking_days <= given <= between(aim.day, debit, is_banking_day)
-    invariant all_serve(day, found, is_banking_day, can_send)
-
-    if aim.spare_days >= wanted { break }
-    is_sending = can_send(Date.from_day_number(day)) else fail UnknownOfficeDay { day }
-    if not is_sending { continue }
-
-    // An earlier day gives no less notice, but one before the agreement is owed more.
-    owed = found.period.owed_on(day)
-    if owed > given {
-      if not banking_days.has_between(day, debit, owed, is_banking_day) { break }
-      given = owed
+    invariant if unagreed is some(met) {
+      day <= met
+        and is_met(met, found, wanted, is_banking_day, start, can_send)
+        and office_answer(met, can_send) == true
+        and not is_in_force(found.period, met)
+        and not falls_short(met, debit, found.period, is_banking_day)
     }
 
+    invariant all_serve((unagreed else day - 1) + 1, found, is_banking_day, can_send)
+    invariant every later in day..=send_on {
+      office_answer(later, can_send) == false
+        or not falls_short(later, debit, found.period, is_banking_day)
+    }
+
+    if aim.spare_days >= wanted { break }
+    is_sending = can_send(Date.from_day_number(day))
+    if is_sending == false { continue }
+
+    // An earlier day gives no less notice, so only the agreement's date can block the way.
+    if unagreed is none and found.period.owed_on(day) > found.banking_days_owed {
+      if not may_go_on(day, found, is_banking_day, start, can_send) { break }
+      unagreed = day
+    }
+
+    if is_sending is none { fail UnknownOfficeDay { day } }
     aim = Aim { day, spare_days: aim.spare_days + 1 }
+  }
+
+  // That day might serve, so this either finds nothing lacking, or fails for a day that decides it.
+  if unagreed is some(day) {
+    _ = banking_days.shortfall(day, debit, found.period.owed_on(day), is_banking_day)
+    proof known_days_leave_no_doubt(day, debit, is_banking_day)
+    prove gives_notice(day, debit, found.period, is_banking_day)
+    prove every earlier in aim.day..=day {
+      gives_notice(earlier, debit, found.period, is_banking_day)
+    } by {
+      prove between(earlier, debit, is_banking_day) >= between(day, debit, is_banking_day)
+    }
   }
 
   aim

@@ -211,46 +211,3 @@ pub fn shortfall(
   if lacking > 0 and unknown is some(day) { fail UnknownDay { day } }
   lacking
 }
-
-// Whether `required` banking days lie between two days, not counting either end. It fails only if
-// that turns on unknown days, and then with the latest of them.
-pub fn has_between(
-  after: DayNumber,
-  before: DayNumber,
-  required: Size,
-  is_banking_day: readonly fn(Date) -> Bool?,
-) -> Bool {
-  spec least = between(after, before, is_banking_day)
-  spec most = most_between(after, before, is_banking_day)
-
-  claim fails == (least < required <= most)
-  claim if succeeds { result == (least >= required) }
-  claim if fails UnknownDay { day } {
-    after < day < before
-      and not is_known(day, is_banking_day)
-      and knows_between(day, before, is_banking_day)
-  }
-
-  var certain = 0, possible = 0
-  var unknown: DayNumber? = none
-  for day in reverse after + 1..before {
-    invariant certain == between(day - 1, before, is_banking_day)
-    invariant possible == most_between(day - 1, before, is_banking_day)
-    invariant if unknown is some(met) {
-      day <= met < before
-        and not is_known(met, is_banking_day)
-        and knows_between(met, before, is_banking_day)
-    } else {
-      certain == possible and knows_between(day - 1, before, is_banking_day)
-    }
-
-    if certain >= required { return true }
-    answer = is_banking_day(Date.from_day_number(day))
-    if answer == true { certain += 1 }
-    if answer != false { possible += 1 }
-    if answer is none and unknown is none { unknown = day }
-  }
-
-  if certain < required <= possible and unknown is some(day) { fail UnknownDay { day } }
-  certain >= required
-}

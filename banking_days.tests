@@ -33,17 +33,6 @@ test "a count leaves out its first day and includes its last" {
   expect count_through(last_day - 2, last_day, _ => true) == 2
 }
 
-test "unknown days only matter to a least count if they could tip it" {
-  // There are four banking days between these, and two unknown ones.
-  (after, before) = (day("2026-12-29"), day("2027-01-07"))
-  expect has_between(after, before, each(0..=4), knows_2027)
-  expect has_between(after, before, each(5, 6), knows_2027) fails UnknownDay {
-    day: day("2026-12-31"),
-  }
-
-  expect not has_between(after, before, 7, knows_2027)
-}
-
 test "unknown days only matter to a shortfall if the known ones leave one" {
   // There are four banking days between these, and two unknown ones.
   (after, before) = (day("2026-12-29"), day("2027-01-07"))

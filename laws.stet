@@ -49,6 +49,20 @@ proof fn unknown_days_can_only_add(after: Int, before: Int, lookup: readonly fn(
   claim between(after, before, lookup) <= most_between(after, before, lookup)
 }
 
+proof fn known_days_leave_no_doubt(after: Int, before: Int, lookup: readonly fn(Date) -> Bool?) {
+  claim if knows_between(after, before, lookup) {
+    between(after, before, lookup) == most_between(after, before, lookup)
+  }
+
+  if knows_between(after, before, lookup) {
+    count_same(
+      range_list(after + 1, before),
+      day => is_banking(day, lookup),
+      day => not is_closed(day, lookup),
+    )
+  }
+}
+
 proof fn an_unknown_day_may_add_one(
   after: Int,
   day: Int,

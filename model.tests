@@ -297,7 +297,15 @@ test "aim days agree with the model" (drawn: Case, asked: Spare) {
   expect answer.aim_on == (back.last() else send_on) and answer.spare_days == back.size
 }
 
-test "an aim day fails for the first unknown office day on the way back, and for no other" (
+// Whether the office's last day, up to and including `from`, serves in some outcome.
+fn Case.may_go_on(self, from: Date, debit: Date, unknown: [Date]) -> Bool {
+  days = day_at(@start).through(from)
+  last_known = days.last_where(day => @can_send(day) and not unknown.has(day)) else days[0]
+  last_known.through(from)
+    .any(day => (unknown.has(day) or @can_send(day)) and @could_serve(day, debit))
+}
+
+test "an aim day fails for the first unknown office day on the way back, if it could matter" (
   drawn: Case,
   asked: Spare,
   hidden: [Spare; 2],
@@ -314,7 +322,8 @@ test "an aim day fails for the first unknown office day on the way back, and for
   earliest =
     stop else (if back.size < asked { day_at(case.start) } else { back.last() else send_on })
   unknown = hidden.map(days => shifted(send_on, -1 - days))
-  if unknown.filter(day => day >= earliest).max() is some(first) {
+  if unknown.filter(day => day >= earliest).max() is some(first)
+      and case.may_go_on(first, truth.collection.debit, unknown) {
     expect case.aim(asked, [], unknown) fails NoCollection.unknown_office_day(due, first)
   } else {
     expect case.aim(asked, [], unknown) == truth
