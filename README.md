@@ -210,6 +210,9 @@ lookup says, and the proofs rely on Stet's own dates and Unicode tables.
 - No answer rests on a guess: it's the same however either lookup's unknown days turn out.
 - A deadline or a plan fails for an unknown day only if it needs that day, as "The lookup"
   describes. The failure names the first one met.
+- A collection fails for an unknown day only if that day could change it: there are two outcomes
+  that differ in that day alone, and don't give the same collection. It fails as having no debit
+  that's served only if no outcome has one.
 - Every collection can be carried out: `send_on` serves its debit, which is a banking day and never
   before the due date. No earlier debit is served, and no later day serves this one.
 - A collection's days owed, delay and `is_postponed()` are as described above.
@@ -241,7 +244,7 @@ standard. Check a plan for that day, or ask for spare days.
   tried for every character. Two letters that show as a blank are listed by hand, so another may be
   missing.
 - The wording of each failure.
-- That a collection fails only for a day that could change its answer, and which of several it names.
+- Which unknown day a collection's failure names, when several could change it.
 - That an importer's ban refuses `shortened_period`, and that another package needs a grant for it.
 - That an importer can't forge a `Period`, or call the private module that counts without one.
 - That nothing else is public. A new call, constant, format or module fails test/interface.sh until

@@ -167,3 +167,35 @@ pub proof fn no_schedule_of_collections_holds_a_guess(
     no_collection_is_a_guess(due, period, start, payer, office, payer_outcome, office_outcome)
   }
 }
+
+pub proof fn no_debit_is_refused_on_a_guess(
+  due: Date,
+  period: Period,
+  start: Date,
+  payer: readonly fn(Date) -> Bool?,
+  office: readonly fn(Date) -> Bool?,
+  payer_outcome: readonly fn(Date) -> Bool?,
+  office_outcome: readonly fn(Date) -> Bool?,
+) {
+  require settles(payer_outcome, payer), settles(office_outcome, office)
+  claim if collection(due, period, payer, start, office) fails :no_debit_served(_) {
+    collection(due, period, payer_outcome, start, office_outcome) fails :no_debit_served(_)
+  }
+
+  if collection(due, period, payer, start, office) fails :no_debit_served(_) {
+    (due_day, from) = (due.day_number(), start.day_number())
+    still_none_is_served(
+      due_day,
+      last_day + 1,
+      period,
+      from,
+      payer,
+      office,
+      payer_outcome,
+      office_outcome,
+    )
+    if collection(due, period, payer_outcome, start, office_outcome) returns found {
+      prove is_collection(found, due, period, payer_outcome, start, office_outcome)
+    }
+  }
+}

@@ -125,9 +125,9 @@ pub spec fn is_delay(
   }
 }
 
-// Whether the best debit and send day rest on the payer's unknown `day`. They do if it counts
-// toward the delay, or is the latest before the due date in a notice that the known days don't make
-// up.
+// Whether the best debit and send day rest on the payer's unknown `day`. They do if it's the first
+// from the due date to the debit. They also do if it's the latest before the due date, in a notice
+// that the known days don't make up, or that has none to spare.
 pub spec fn rests_on(
   day: Int,
   debit: Int,
@@ -142,7 +142,9 @@ pub spec fn rests_on(
     } else {
       send_on < day
         and knows_between(day, due, is_banking_day)
-        and not gives_notice(send_on, debit, period, is_banking_day)
+        and (most_between(send_on, debit, is_banking_day) == days_owed(period, send_on)
+          or (knows_between(day, debit, is_banking_day)
+            and not gives_notice(send_on, debit, period, is_banking_day)))
     }
 }
 
@@ -369,7 +371,6 @@ fn earliest_served(
         // A debit that's put off has no notice to spare, so it rests on each day of it. An unknown
         // one before the usual debit day is named ahead of one after it.
         if usual.is_known and so_far.unknown is some(day) and day > send.day {
-          proof an_unknown_day_may_add_one(send.day, day, debit, is_banking_day)
           prove most_between(send.day, debit, is_banking_day) <= days_owed(period, send.day)
           prove day < due
           prove rests_on(day, debit, send.day, due, period, is_banking_day)

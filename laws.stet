@@ -63,23 +63,6 @@ proof fn known_days_leave_no_doubt(after: Int, before: Int, lookup: readonly fn(
   }
 }
 
-proof fn an_unknown_day_may_add_one(
-  after: Int,
-  day: Int,
-  before: Int,
-  lookup: readonly fn(Date) -> Bool?,
-) {
-  require after < day < before, not is_known(day, lookup)
-  claim between(after, before, lookup) < most_between(after, before, lookup)
-  decreases before - after
-
-  if after + 1 < day {
-    an_unknown_day_may_add_one(after + 1, day, before, lookup)
-  } else {
-    unknown_days_can_only_add(day, before, lookup)
-  }
-}
-
 pub proof fn no_deadline_is_a_guess(
   due: Date,
   period: Period,
