@@ -210,9 +210,9 @@ lookup says, and the proofs rely on Stet's own dates and Unicode tables.
 - No answer rests on a guess: it's the same however either lookup's unknown days turn out.
 - A deadline or a plan fails for an unknown day only if it needs that day, as "The lookup"
   describes. The failure names the first one met.
-- A collection fails for an unknown day only if that day could change it: there are two outcomes
-  that differ in that day alone, and don't give the same collection. It fails as having no debit
-  that's served only if no outcome has one.
+- A collection, with or without spare days, fails for an unknown day only if that day could change
+  the answer: there are two outcomes that differ in that day alone, and don't give the same one. It
+  fails as having no debit that's served only if no outcome has one.
 - Every collection can be carried out: `send_on` serves its debit, which is a banking day and never
   before the due date. No earlier debit is served, and no later day serves this one.
 - A collection's days owed, delay and `is_postponed()` are as described above.

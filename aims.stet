@@ -282,10 +282,19 @@ fn find_aim(
     // An earlier day gives no less notice, so only the agreement's date can block the way.
     if unagreed is none and found.period.owed_on(day) > found.banking_days_owed {
       if not may_go_on(day, found, is_banking_day, start, can_send) { break }
+      prove is_sending is none or not falls_short(day, debit, found.period, is_banking_day)
       unagreed = day
     }
 
     if is_sending is none { fail UnknownOfficeDay { day } }
+    prove not falls_short(day, debit, found.period, is_banking_day) by {
+      unknown_days_can_only_add(day, debit, is_banking_day)
+      prove between(day, debit, is_banking_day) >= between(send_on, debit, is_banking_day)
+      if unagreed is some(met) {
+        prove most_between(day, debit, is_banking_day) >= most_between(met, debit, is_banking_day)
+      }
+    }
+
     aim = Aim { day, spare_days: aim.spare_days + 1 }
   }
 

@@ -208,9 +208,11 @@ spec fn payer_day_changes_collection(
   )
 }
 
-// Whether the office's `day` changes the collection, when every other unknown day is open.
+// Whether the office's `day` changes the collection, when its other unknown days are open up to
+// `to`, and so are all of the payer's.
 spec fn office_day_changes_collection(
   day: Date,
+  to: Int,
   due: Date,
   period: Period,
   start: Date,
@@ -222,9 +224,9 @@ spec fn office_day_changes_collection(
     period,
     start,
     date => all_open(payer, date),
-    date => turns_out(office, day, true, first_day, last_day, date),
+    date => turns_out(office, day, true, first_day, to, date),
     date => all_open(payer, date),
-    date => turns_out(office, day, false, first_day, last_day, date),
+    date => turns_out(office, day, false, first_day, to, date),
   )
 }
 
@@ -375,6 +377,37 @@ proof fn a_day_that_the_best_rests_on_could_change_it(
   }
 }
 
+proof fn the_best_send_day_could_change_it(
+  day: Date,
+  to: Int,
+  debit: Int,
+  due: Date,
+  period: Period,
+  start: Date,
+  payer: readonly fn(Date) -> Bool?,
+  office: readonly fn(Date) -> Bool?,
+) {
+  spec send_on = day.day_number()
+
+  require is_best(debit, send_on, due.day_number(), period, payer, start.day_number(), office)
+  require office(day) is none, debit <= last_day
+
+  claim office_day_changes_collection(day, to, due, period, start, payer, office)
+
+  all_open_gives_the_most(send_on, debit, payer, date => all_open(payer, date))
+  the_best_is_found(
+    debit,
+    send_on,
+    due,
+    period,
+    start,
+    payer,
+    office,
+    date => all_open(payer, date),
+    date => turns_out(office, day, true, first_day, to, date),
+  )
+}
+
 pub proof fn a_collection_fails_only_for_a_day_that_could_change_it(
   due: Date,
   period: Period,
@@ -389,7 +422,8 @@ pub proof fn a_collection_fails_only_for_a_day_that_could_change_it(
   }
 
   claim if collection(due, period, payer, start, office) fails :unknown_office_day(_, day) {
-    office(day) is none and office_day_changes_collection(day, due, period, start, payer, office)
+    office(day) is none
+      and office_day_changes_collection(day, last_day, due, period, start, payer, office)
   }
 
   (due_day, start_day) = (due.day_number(), start.day_number())
@@ -413,21 +447,10 @@ pub proof fn a_collection_fails_only_for_a_day_that_could_change_it(
   if collection(due, period, payer, start, office) fails :unknown_office_day(_, day) {
     prove every debit in due_day..=last_day {
       if is_best(debit, day.day_number(), due_day, period, payer, start_day, office) {
-        office_day_changes_collection(day, due, period, start, payer, office)
+        office_day_changes_collection(day, last_day, due, period, start, payer, office)
       }
     } by {
-      all_open_gives_the_most(day.day_number(), debit, payer, date => all_open(payer, date))
-      the_best_is_found(
-        debit,
-        day.day_number(),
-        due,
-        period,
-        start,
-        payer,
-        office,
-        date => all_open(payer, date),
-        date => turns_out(office, day, true, first_day, last_day, date),
-      )
+      the_best_send_day_could_change_it(day, last_day, debit, due, period, start, payer, office)
     }
   }
 }

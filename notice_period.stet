@@ -11,7 +11,7 @@ must be proved
 must not panic
 must terminate
 
-part collections, aims, laws, collection_laws, aim_laws, doubt_laws
+part collections, aims, laws, collection_laws, aim_laws, doubt_laws, aim_doubt_laws
 
 import time { Date, DayNumber }
 import unicode

@@ -1,0 +1,387 @@
+// The law of doubt_laws.stet, for a collection with spare days: a call fails for an unknown day
+// only if two outcomes differ in that day alone, and have different answers.
+
+part of notice_period
+
+// Whether there's an aim day in the first outcome, and not the same answer in the second.
+spec fn aims_differ(
+  due: Date,
+  period: Period,
+  start: Date,
+  wanted: Int,
+  payer: readonly fn(Date) -> Bool?,
+  office: readonly fn(Date) -> Bool?,
+  other_payer: readonly fn(Date) -> Bool?,
+  other_office: readonly fn(Date) -> Bool?,
+) -> Bool {
+  aimed_collection(due, period, payer, start, office, wanted) returns one
+    and not (aimed_collection(due, period, other_payer, start, other_office, wanted) returns other
+      and other == one)
+}
+
+// Whether the payer's `day` changes the answer, when its other unknown days are open from `from`
+// on, and so are all of the office's.
+spec fn payer_day_changes_aim(
+  day: Date,
+  from: Int,
+  due: Date,
+  period: Period,
+  start: Date,
+  wanted: Int,
+  payer: readonly fn(Date) -> Bool?,
+  office: readonly fn(Date) -> Bool?,
+) -> Bool {
+  aims_differ(
+    due,
+    period,
+    start,
+    wanted,
+    date => turns_out(payer, day, true, from, last_day, date),
+    date => all_open(office, date),
+    date => turns_out(payer, day, false, from, last_day, date),
+    date => all_open(office, date),
+  )
+}
+
+// Whether the office's `day` changes the answer, when its other unknown days are open up to `to`,
+// and so are all of the payer's.
+spec fn office_day_changes_aim(
+  day: Date,
+  to: Int,
+  due: Date,
+  period: Period,
+  start: Date,
+  wanted: Int,
+  payer: readonly fn(Date) -> Bool?,
+  office: readonly fn(Date) -> Bool?,
+) -> Bool {
+  aims_differ(
+    due,
+    period,
+    start,
+    wanted,
+    date => all_open(payer, date),
+    date => turns_out(office, day, true, first_day, to, date),
+    date => all_open(payer, date),
+    date => turns_out(office, day, false, first_day, to, date),
+  )
+}
+
+proof fn known_days_hide_no_aim(
+  due: Date,
+  period: Period,
+  start: Date,
+  wanted: Int,
+  payer: readonly fn(Date) -> Bool?,
+  office: readonly fn(Date) -> Bool?,
+) {
+  require wanted >= 0, every day: Date { payer(day) is not none and office(day) is not none }
+  claim if collection(due, period, payer, start, office) returns found {
+    aimed_collection(due, period, payer, start, office, wanted) returns answer
+      and answer.collection == found
+  }
+}
+
+proof fn the_way_back_gets_to(
+  day: Int,
+  next: Int,
+  answer: AimedCollection,
+  wanted: Int,
+  start: Int,
+  office: readonly fn(Date) -> Bool?,
+  payer_outcome: readonly fn(Date) -> Bool?,
+  office_outcome: readonly fn(Date) -> Bool?,
+) {
+  spec (found, aim_on) = (answer.collection, answer.aim_on.day_number())
+
+  require fills_in(office_outcome, office), start <= next <= day
+  require is_aim(aim_on, answer.spare_days, found, wanted, payer_outcome, start, office_outcome)
+  require is_met(day, found, wanted, payer_outcome, start, office)
+  require may_come_next(next, day + 1, found, payer_outcome, office_outcome)
+
+  claim aim_on <= day
+
+  if aim_on > day {
+    send_on = found.send_on.day_number()
+    known_days_count_the_same(day, send_on, office, office_outcome)
+    prove between(aim_on - 1, send_on, office_outcome) <= between(day, send_on, office_outcome)
+    last = last_office_day(next, aim_on, office_outcome)
+    prove may_come_next(last, aim_on, found, payer_outcome, office_outcome)
+  }
+}
+
+// The payer's day decides whether the office's day `met` serves, and so whether it's counted.
+proof fn a_day_that_tips_changes_the_aim(
+  met: Int,
+  found: Collection,
+  due: Date,
+  period: Period,
+  start: Date,
+  wanted: Int,
+  payer: readonly fn(Date) -> Bool?,
+  office: readonly fn(Date) -> Bool?,
+  open: readonly fn(Date) -> Bool?,
+  closed: readonly fn(Date) -> Bool?,
+  office_outcome: readonly fn(Date) -> Bool?,
+) {
+  spec (debit, from) = (found.debit.day_number(), start.day_number())
+
+  require settles(open, payer), settles(office_outcome, office), wanted >= 0
+  require collection(due, period, payer, start, office) == found
+  require is_met(met, found, wanted, payer, from, office), all_serve(met + 1, found, payer, office)
+  require office_answer(met, office) == true
+  require gives_notice(met, debit, period, open), not gives_notice(met, debit, period, closed)
+
+  claim aims_differ(due, period, start, wanted, open, office_outcome, closed, office_outcome)
+
+  no_collection_is_a_guess(due, period, start, payer, office, open, office_outcome)
+  known_days_hide_no_aim(due, period, start, wanted, open, office_outcome)
+  prove every later in met..debit {
+    most_between(later, debit, open) >= between(later, debit, payer)
+  } by {
+    known_days_still_count(later, debit, payer, open)
+    unknown_days_can_only_add(later, debit, open)
+  }
+
+  unknown_days_can_only_add(met, debit, open)
+  if aimed_collection(due, period, open, start, office_outcome, wanted) returns answer {
+    the_way_back_gets_to(met, met, answer, wanted, from, office, open, office_outcome)
+    prove not all_serve(answer.aim_on.day_number(), found, closed, office_outcome)
+  }
+}
+
+// If the office's `day` is open, it's either counted or stops the way back to `next`.
+proof fn a_day_that_is_met_changes_the_aim(
+  day: Date,
+  next: Int,
+  found: Collection,
+  due: Date,
+  period: Period,
+  start: Date,
+  wanted: Int,
+  payer: readonly fn(Date) -> Bool?,
+  office: readonly fn(Date) -> Bool?,
+  payer_outcome: readonly fn(Date) -> Bool?,
+  open: readonly fn(Date) -> Bool?,
+  closed: readonly fn(Date) -> Bool?,
+) {
+  spec (at, from) = (day.day_number(), start.day_number())
+
+  require settles(payer_outcome, payer), settles(open, office), settles(closed, office), wanted >= 0
+  require differ_on(day, open, closed), from <= next <= at
+  require collection(due, period, payer, start, office) == found
+  require is_met(at, found, wanted, payer_outcome, from, office)
+  require may_come_next(next, at + 1, found, payer_outcome, open)
+    or may_come_next(next, at + 1, found, payer_outcome, closed)
+
+  claim aims_differ(due, period, start, wanted, payer_outcome, open, payer_outcome, closed)
+
+  no_collection_is_a_guess(due, period, start, payer, office, payer_outcome, open)
+  known_days_hide_no_aim(due, period, start, wanted, payer_outcome, open)
+  if aimed_collection(due, period, payer_outcome, start, open, wanted) returns one
+      and aimed_collection(due, period, payer_outcome, start, closed, wanted) returns other
+      and other == one {
+    if may_come_next(next, at + 1, found, payer_outcome, open) {
+      the_way_back_gets_to(at, next, one, wanted, from, office, payer_outcome, open)
+    } else {
+      the_way_back_gets_to(at, next, one, wanted, from, office, payer_outcome, closed)
+    }
+
+    closing_a_day_takes_one(
+      day,
+      one.aim_on.day_number() - 1,
+      found.send_on.day_number(),
+      open,
+      closed,
+    )
+  }
+}
+
+proof fn a_payer_day_that_hides_the_aim_could_change_it(
+  day: Date,
+  found: Collection,
+  due: Date,
+  period: Period,
+  start: Date,
+  wanted: Int,
+  payer: readonly fn(Date) -> Bool?,
+  office: readonly fn(Date) -> Bool?,
+) {
+  spec (at, debit, start_day) = (day.day_number(), found.debit.day_number(), start.day_number())
+
+  require collection(due, period, payer, start, office) == found, wanted >= 0
+  require payer_hides_aim(at, found, wanted, payer, start_day, office)
+
+  claim any from in first_day..=at {
+    payer_day_changes_aim(day, from, due, period, start, wanted, payer, office)
+  }
+
+  prove every met in start_day..at {
+    if is_met(met, found, wanted, payer, start_day, office)
+        and all_serve(met + 1, found, payer, office)
+        and office_answer(met, office) == true
+        and not gives_notice(met, debit, period, payer)
+        and not falls_short(met, debit, period, payer) {
+      any from in first_day..=at {
+        payer_day_changes_aim(day, from, due, period, start, wanted, payer, office)
+      }
+    }
+  } by {
+    an_unknown_day_can_tip(day, days_owed(period, met), met, debit, payer)
+    prove every from in first_day..=at {
+      if tips(day, from, days_owed(period, met), met, debit, payer) {
+        payer_day_changes_aim(day, from, due, period, start, wanted, payer, office)
+      }
+    } by {
+      a_day_that_tips_changes_the_aim(
+        met,
+        found,
+        due,
+        period,
+        start,
+        wanted,
+        payer,
+        office,
+        date => turns_out(payer, day, true, from, last_day, date),
+        date => turns_out(payer, day, false, from, last_day, date),
+        date => all_open(office, date),
+      )
+    }
+  }
+}
+
+proof fn an_office_day_that_hides_the_aim_could_change_it(
+  day: Date,
+  found: Collection,
+  due: Date,
+  period: Period,
+  start: Date,
+  wanted: Int,
+  payer: readonly fn(Date) -> Bool?,
+  office: readonly fn(Date) -> Bool?,
+) {
+  spec (at, debit, start_day) = (day.day_number(), found.debit.day_number(), start.day_number())
+
+  require collection(due, period, payer, start, office) == found, wanted >= 0
+  require office_hides_aim(at, found, wanted, payer, start_day, office)
+
+  claim any to in first_day..=last_day {
+    office_day_changes_aim(day, to, due, period, start, wanted, payer, office)
+  }
+
+  prove every later in start_day..debit {
+    most_between(later, debit, date => all_open(payer, date)) >= most_between(later, debit, payer)
+  } by {
+    all_open_gives_the_most(later, debit, payer, date => all_open(payer, date))
+    unknown_days_can_only_add(later, debit, date => all_open(payer, date))
+  }
+
+  prove every next in start_day..=at {
+    if may_come_next(next, at + 1, found, payer, office) {
+      office_day_changes_aim(day, next, due, period, start, wanted, payer, office)
+    }
+  } by {
+    a_day_that_is_met_changes_the_aim(
+      day,
+      next,
+      found,
+      due,
+      period,
+      start,
+      wanted,
+      payer,
+      office,
+      date => all_open(payer, date),
+      date => turns_out(office, day, true, first_day, next, date),
+      date => turns_out(office, day, false, first_day, next, date),
+    )
+  }
+}
+
+proof fn an_office_day_that_changes_the_collection_changes_the_aim(
+  day: Date,
+  to: Int,
+  due: Date,
+  period: Period,
+  start: Date,
+  wanted: Int,
+  payer: readonly fn(Date) -> Bool?,
+  office: readonly fn(Date) -> Bool?,
+) {
+  require office_day_changes_collection(day, to, due, period, start, payer, office), wanted >= 0
+  claim office_day_changes_aim(day, to, due, period, start, wanted, payer, office)
+
+  known_days_hide_no_aim(
+    due,
+    period,
+    start,
+    wanted,
+    date => all_open(payer, date),
+    date => turns_out(office, day, true, first_day, to, date),
+  )
+}
+
+pub proof fn an_aim_day_fails_only_for_a_day_that_could_change_it(
+  due: Date,
+  period: Period,
+  start: Date,
+  wanted: Int,
+  payer: readonly fn(Date) -> Bool?,
+  office: readonly fn(Date) -> Bool?,
+) {
+  claim if aimed_collection(
+    due, period, payer, start, office, wanted,
+  ) fails NoCollection.unknown_payer_day(_, day) {
+    payer(day) is none and any from in first_day..=day.day_number() {
+      payer_day_changes_aim(day, from, due, period, start, wanted, payer, office)
+    }
+  }
+
+  claim if aimed_collection(
+    due, period, payer, start, office, wanted,
+  ) fails NoCollection.unknown_office_day(_, day) {
+    office(day) is none and any to in first_day..=last_day {
+      office_day_changes_aim(day, to, due, period, start, wanted, payer, office)
+    }
+  }
+
+  a_collection_fails_only_for_a_day_that_could_change_it(due, period, start, payer, office)
+  if aimed_collection(
+    due, period, payer, start, office, wanted,
+  ) fails NoCollection.unknown_payer_day(_, day) {
+    if collection(due, period, payer, start, office) returns found {
+      a_payer_day_that_hides_the_aim_could_change_it(
+        day, found, due, period, start, wanted, payer, office,
+      )
+    } else {
+      prove every from in first_day..=day.day_number() {
+        if payer_day_changes_collection(day, from, due, period, start, payer, office) {
+          payer_day_changes_aim(day, from, due, period, start, wanted, payer, office)
+        }
+      } by {
+        known_days_hide_no_aim(
+          due,
+          period,
+          start,
+          wanted,
+          date => turns_out(payer, day, true, from, last_day, date),
+          date => all_open(office, date),
+        )
+      }
+    }
+  }
+
+  if aimed_collection(
+    due, period, payer, start, office, wanted,
+  ) fails NoCollection.unknown_office_day(_, day) {
+    if collection(due, period, payer, start, office) returns found {
+      an_office_day_that_hides_the_aim_could_change_it(
+        day, found, due, period, start, wanted, payer, office,
+      )
+    } else {
+      an_office_day_that_changes_the_collection_changes_the_aim(
+        day, last_day, due, period, start, wanted, payer, office,
+      )
+    }
+  }
+}
