@@ -9,8 +9,10 @@
    owed on that day. Any other is flagged, with the number of banking days it's late by.
 5. Every due date gets its own answer, in the schedule's order.
 6. Nobody gets less than the standard period unless the result names the agreement that allows it.
-7. A program that bans the opt-out can't make a shortened period, or get a send day for one, by the
-   calendar that it passes. Nor can a package that wasn't granted the opt-out.
+7. A program whose ban names the opt-out can't make a shortened period, or get a send day for one,
+   by the calendar that it passes, even through a trusted package. That's the ban to recommend:
+   `nobody may use other opt-outs` stops the program's own code and untrusted packages, but not a
+   trusted one. With no ban, an untrusted package needs a grant for the opt-out.
 8. An importer can read every part of a result, and can't change any, including its agreement.
 9. No input makes the package panic or loop forever, unless the caller's lookup does.
 10. No answer rests on a guess: it's the same however either lookup's unknown days turn out. Nor is

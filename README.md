@@ -187,15 +187,24 @@ is flagged if it gives less. A collection never fails for the agreement's date, 
 standard until then.
 
 The name needs at least one visible letter or digit, in any script, so "-" is refused as unnamed.
-"N/A" passes, since the package can't know whether an agreement exists, or what it allows. To ban
-shortened periods, put this in your package.stet:
+"N/A" passes, since the package can't know whether an agreement exists, or what it allows. So does a
+letter that looks like a dash, such as "ー" (U+30FC).
+
+To ban shortened periods, name the opt-out in your package.stet:
 
     limits
       nobody may use billing/notice_period.shortened_period
 
-`nobody may use other opt-outs` bans it too. Even with no ban, another package can only call it if
-you grant that. No ban stops a caller from passing a lookup that counts days when banks are shut,
-and there's no floor in calendar days.
+That's the ban to use. It refuses a program that could make a shortened period, in its own code or
+through any package, even a `trusted` one.
+
+`nobody may use other opt-outs` stops less. It covers your own code and the packages that you don't
+trust, but **a `trusted` package can still make a shortened period**, and your program then gets
+send days for it. Those results still name their agreement.
+
+Even with no ban, a package that you don't trust can only call `shortened_period` if you grant that.
+No ban stops a caller from passing a lookup that counts days when banks are shut, and there's no
+floor in calendar days.
 
 ## What's proved
 These hold for every date and period, and for any lookup of either kind that only computes. One that
@@ -245,7 +254,8 @@ standard. Check a plan for that day, or ask for spare days.
   missing.
 - The wording of each failure.
 - Which unknown day a collection's failure names, when several could change it.
-- That an importer's ban refuses `shortened_period`, and that another package needs a grant for it.
+- What each ban stops, in an importer's own code, a granted package and a trusted one, and that a
+  package which isn't trusted needs a grant for `shortened_period`.
 - That an importer can't forge a `Period`, or call the private module that counts without one.
 - That nothing else is public. A new call, constant, format or module fails test/interface.sh until
   it's listed there.

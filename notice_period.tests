@@ -143,7 +143,7 @@ test "every letter or digit that shows is a name, apart from two blank hieroglyp
 }
 
 test "an agreement's name is kept as it's written, for a period of any length" {
-  name = each("7", " Mandate 4471 ", "口座振替契約", "#7", "N/A", "契約", " é ")
+  name = each("7", " Mandate 4471 ", "口座振替契約", "#7", "N/A", "ー", "契約", " é ")
   expect shortened_period(each(0, 9, 10, 30), name, date("2026-11-02")).agreement?.name == name
 }
 

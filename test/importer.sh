@@ -127,8 +127,7 @@ import time { Date }
 import billing/notice_period
 
 pub fn short() -> notice_period.Period fails notice_period.InvalidPeriod {
-  $shortened
-  period
+  notice_period.shortened_period(3, "Mandate 4471", $date)
 }
 END
 )
@@ -137,3 +136,29 @@ stet add ./hurry other/hurry
 refused package-not-granted 'period = hurry.short()' other/hurry
 echo '  may use notice_period.shortened_period' >> package.stet
 prints 3 'period = hurry.short()' other/hurry
+
+# Either ban stops that package, despite its grant.
+cp package.stet granted
+for ban in 'billing/notice_period.shortened_period' 'other opt-outs'; do
+  printf 'limits\n  nobody may use %s\n' "$ban" | cat granted - > package.stet
+  if build 'period = hurry.short()' other/hurry; then echo "$ban let it through"; exit 1; fi
+  grep -q 'error: over-limits' log || { cat log; exit 1; }
+done
+
+# A trusted package needs no grant, and only the ban that names the opt-out stops it.
+sed -e '/may use/d' -e '/other\/hurry/s/$/ trusted/' granted > trusting
+hurried='period = hurry.short()
+  due = Date { year: 2027, month: 1, day: 29 }
+  found = notice_period.deadline(due, period, day => day.weekday() <= 5)
+  agreement = found.period.agreement else panic("no agreement")
+  Console.print("{found.send_by} under {agreement.name} of {agreement.date}")'
+answer='2027-01-25 under Mandate 4471 of 2026-11-02
+3'
+
+cp trusting package.stet
+prints "$answer" "$hurried" other/hurry
+printf 'limits\n  nobody may use other opt-outs\n' | cat trusting - > package.stet
+prints "$answer" "$hurried" other/hurry
+printf 'limits\n  nobody may use billing/notice_period.shortened_period\n' |
+  cat trusting - > package.stet
+refused over-limits "$hurried" other/hurry
