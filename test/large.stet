@@ -31,6 +31,19 @@ fn main() {
     "the longest period",
   )
 
+  unagreed =
+    notice_period.shortened_period(3, "Mandate 4471", Date { year: 9999, month: 12, day: 27 })
+  early = Plan { due: last, send_on: Date { year: 9999, month: 12, day: 23 } }
+  flagged = notice_period.check_plans(List.filled(1_000_000, early), unagreed, is_weekday)
+  verify(flagged.all(one => one.banking_days_late == 5), "a million plans before the agreement")
+
+  // The payer has no banking day before the agreement, so every day back to the plan's is counted.
+  earliest = notice_period.check_plan(Plan { due: last, send_on: first }, unagreed, day => {
+    time.days_between(day, last) <= 3
+  })
+
+  verify(earliest.banking_days_late == 7, "the earliest plan")
+
   // The only unknown day is the very last that this plan needs.
   latest = Plan { due: Date { year: 0, month: 2, day: 1 }, send_on: last }
   _ = notice_period.check_plan(latest, Period.standard(), day => {

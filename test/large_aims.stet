@@ -28,4 +28,18 @@ fn main() {
   agreed = notice_period.shortened_period(0, "Mandate 4471", made)
   held = notice_period.aimed_collection(last, agreed, day => day == last, first, _ => true, most)
   verify(held.aim_on == made and held.spare_days == 2, "the longest count of notice")
+
+  // Nor does it matter then that the office doesn't know any of those days.
+  unsure = notice_period.aimed_collection(
+    last,
+    agreed,
+    day => day == last,
+    first,
+    day => {
+      if day < made { none } else { true }
+    },
+    most,
+  )
+
+  verify(unsure == held, "the longest run of unknown office days")
 }

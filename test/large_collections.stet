@@ -42,6 +42,19 @@ fn main() {
   latest = notice_period.collection(first, unagreed, _ => true, first, day => day == once)
   verify(latest.debit == last and latest.send_on == once, "the longest wait for the office")
 
+  // The payer's calendar knows no day before the due date, and none of them could count.
+  reopened = notice_period.collection(
+    monday,
+    standard,
+    day => {
+      if day < monday { none } else { is_weekday(day) }
+    },
+    first,
+    day => day >= monday,
+  )
+
+  verify(reopened.send_on == monday and reopened.delay == 11, "the longest run of unknown days")
+
   for due in [first, monday, last] {
     verify(is_never_served(due, standard, _ => false), "an office that never sends")
     verify(is_never_served(due, Period.of(1_000_000), _ => false), "that, with a long period")
