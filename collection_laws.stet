@@ -71,6 +71,22 @@ proof fn the_best_is_still_best(
   still_none_is_served(due, debit, period, start, payer, office, payer_outcome, office_outcome)
 }
 
+proof fn usual_day_gives_the_delay(
+  delay: Int,
+  due: Int,
+  usual: Int,
+  debit: Int,
+  payer: readonly fn(Date) -> Bool?,
+) {
+  claim if moves_to(due, usual, payer)
+      and usual <= debit
+      and is_banking(debit, payer)
+      and knows_between(usual, debit, payer)
+      and delay == (if debit == usual { 0 } else { between(usual, debit, payer) + 1 }) {
+    is_delay(delay, due, debit, payer)
+  }
+}
+
 proof fn the_delay_is_the_same(
   delay: Int,
   due: Int,

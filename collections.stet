@@ -339,6 +339,8 @@ fn earliest_served(
   usual = try first_chance(due, is_banking_day)
   var doubt: Doubt? = if usual.is_known { none } else { :payer(usual.day) }
   if latest_serving(usual.day, period, is_banking_day, start, can_send) is some(send) {
+    // The delay is counted from `usual`.
+    proof usual_day_gives_the_delay(0, due, usual.day, usual.day, is_banking_day)
     return Served { debit: usual.day, send_on: send.day, delay: 0, doubt: doubt else send.doubt }
   }
 
@@ -377,6 +379,8 @@ fn earliest_served(
           doubt = :payer(day)
         }
 
+        // The delay is counted from `usual`.
+        proof usual_day_gives_the_delay(delay, due, usual.day, debit, is_banking_day)
         return Served { debit, send_on: send.day, delay, doubt: doubt else send.doubt }
       }
 
