@@ -310,15 +310,6 @@ proof fn an_office_day_that_changes_the_collection_changes_the_aim(
 ) {
   require office_day_changes_collection(day, to, due, period, start, payer, office), wanted >= 0
   claim office_day_changes_aim(day, to, due, period, start, wanted, payer, office)
-
-  known_days_hide_no_aim(
-    due,
-    period,
-    start,
-    wanted,
-    date => all_open(payer, date),
-    date => turns_out(office, day, true, first_day, to, date),
-  )
 }
 
 pub proof fn an_aim_day_fails_only_for_a_day_that_could_change_it(

@@ -13,9 +13,7 @@ proof fn an_open_day_adds_one(
   require early < day <= late < before, is_banking(day, lookup)
   claim between(early, before, lookup) > between(late, before, lookup)
 
-  prove between(early, before, lookup) >= between(day - 1, before, lookup)
   prove between(day - 1, before, lookup) == between(day, before, lookup) + 1
-  prove between(day, before, lookup) >= between(late, before, lookup)
 }
 
 proof fn the_aim_is_still_right(
@@ -84,7 +82,6 @@ proof fn no_aim_is_earlier(
     an_open_day_adds_one(other - 1, other, aim_on - 1, send_on, office)
     next = last_office_day(other, aim_on, office)
     unknown_days_can_only_add(next, found.debit.day_number(), payer)
-    prove may_come_next(next, aim_on, found, payer, office)
   }
 }
 

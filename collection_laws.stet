@@ -210,8 +210,5 @@ pub proof fn no_debit_is_refused_on_a_guess(
       payer_outcome,
       office_outcome,
     )
-    if collection(due, period, payer_outcome, start, office_outcome) returns found {
-      prove is_collection(found, due, period, payer_outcome, start, office_outcome)
-    }
   }
 }

@@ -120,18 +120,8 @@ proof fn an_unknown_day_can_tip(
 
   days = range_list(after + 1, before)
   if most_between(after, before, lookup) == owed {
-    count_same(
-      days,
-      each => is_banking(each, lookup) or (each >= first_day and not is_known(each, lookup)),
-      each => not is_closed(each, lookup),
-    )
     prove count_from(first_day, after, before, lookup) == owed
   } else {
-    count_same(
-      days,
-      each => is_banking(each, lookup) or (each >= at + 1 and not is_known(each, lookup)),
-      each => is_banking(each, lookup),
-    )
     some_outcome_gives_just(owed, at, after, before, lookup)
   }
 
@@ -257,7 +247,6 @@ proof fn the_best_is_found(
   )
   if collection(due, period, payer_outcome, start, office_outcome) returns found {
     prove is_collection(found, due, period, payer_outcome, start, office_outcome)
-    unknown_days_can_only_add(found.send_on.day_number(), found.debit.day_number(), payer_outcome)
     prove found.debit.day_number() == debit
   }
 }
@@ -277,8 +266,6 @@ proof fn the_delay_counts_from_the_due_date(
     }
   } by {
     prove between(due - 1, usual, lookup) == 0
-    prove between(due - 1, debit + 1, lookup)
-      == between(due - 1, usual, lookup) + between(usual - 1, debit + 1, lookup)
   }
 }
 
@@ -305,8 +292,6 @@ proof fn closing_a_day_changes_the_collection(
   if collection(due, period, open, start, office) returns one
       and collection(due, period, closed, start, office) returns other
       and other == one {
-    prove is_collection(one, due, period, open, start, office)
-    prove is_collection(one, due, period, closed, start, office)
     the_delay_counts_from_the_due_date(one.delay, due.day_number(), debit, open)
     the_delay_counts_from_the_due_date(one.delay, due.day_number(), debit, closed)
     closing_a_day_takes_one(day, due.day_number() - 1, debit + 1, open, closed)
