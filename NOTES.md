@@ -1,33 +1,30 @@
 # Notes
 
 ## Rules that must always hold
-1. A payer who is told by the send day gets the full period: at least that many banking days lie
-   between the send day and the debit, not counting either. The notice always precedes the debit.
-2. A collector is never hurried: no day after a deadline would give the full period.
+1. A payer always gets the days owed: the notice precedes the debit, and at least that many banking
+   days lie between the two, not counting either. Nobody is owed less than the standard period
+   unless the result names an agreement that allows it, dated no later than their send day. That
+   goes for a deadline, a collection, a plan that passes and every spare day.
+2. Nobody is hurried or kept waiting needlessly. No day after a deadline would give the full period.
+   No debit before a collection's is served, and no day after its send day serves its debit.
 3. A due date on a non-banking day moves to the next banking day before anything is counted.
 4. A plan passes exactly when a notice on its day precedes the debit and gives the payer the days
    owed on that day. Any other is flagged, with the number of banking days it's late by.
-5. Every due date gets its own answer, in the schedule's order.
-6. Nobody gets less than the standard period unless the result names the agreement that allows it.
-7. A program whose ban names the opt-out can't make a shortened period, or get a send day for one,
-   by the calendar that it passes, even through a trusted package. That's the ban to recommend:
-   `nobody may use other opt-outs` stops the program's own code and untrusted packages, but not a
-   trusted one. With no ban, an untrusted package needs a grant for the opt-out.
-8. An importer can read every part of a result, and can't change any, including its agreement.
-9. No input makes the package panic or loop forever, unless the caller's lookup does.
-10. No answer rests on a guess: it's the same however either lookup's unknown days turn out. Nor is
-    an answer withheld for unknown days that can't change it, and the day that a collection's
-    failure names is one that could.
-11. Nobody gets less than the standard period under an agreement dated after their send day. That
-    goes for a plan that passes and for every spare day too.
-12. Every collection can be carried out: its send day serves its debit, which is a banking day and
-    never before the due date. README.md says when a day serves a debit.
-13. Nobody waits needlessly for a collection: no earlier debit is served, and no later day serves
-    this one.
-14. The office's lookup never affects which days count as banking days.
-15. The office can send on the aim day, which is never before the start day or after the send day.
-16. Asking for spare days never changes a collection's debit day, send day or delay.
-17. Every spare day can be used: each office day from the aim day to the send day serves the debit.
+5. Every collection can be carried out: its send day serves its debit, which is a banking day and
+   never before the due date. README.md says when a day serves a debit.
+6. Every spare day can be used. The aim day is an office day from the start day to the send day, and
+   each office day from it to the send day serves the debit. Asking for spare days never changes
+   the collection.
+7. The office's lookup never affects which days count as banking days.
+8. Every due date gets its own answer, in the schedule's order.
+9. No answer rests on a guess: it's the same however either lookup's unknown days turn out. Nor is
+   an answer withheld for unknown days that can't change it, and the day that a collection's
+   failure names is one that could.
+10. A program whose ban names the opt-out can't make a shortened period, or get a send day for one,
+    by the calendar that it passes, even through a trusted package. With no ban, an untrusted
+    package needs a grant for the opt-out.
+11. An importer can read every part of a result, and can't change any, including its agreement.
+12. No input makes the package panic or loop forever, unless the caller's lookup does.
 
 ## Other rules
 - The standard period is fixed in the package, since a caller who could choose it could get round
