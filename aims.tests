@@ -1,5 +1,5 @@
 import time { Date }
-import ./calendars { date, england_2027, is_weekday }
+import ./calendars { date, england_2027, is_sunday_to_thursday, is_weekday }
 import ./notice_period {
   AimedCollection, NegativeSpareDays, NoCollection, Period, aimed_collection, aimed_collections,
   shortened_period,
@@ -52,6 +52,28 @@ test "spare days are the office's days, and not the payer's" {
   expect aim("04-14", "03-01", 2) == "debit 04-14, send 03-30, delay 0, aim 03-26, gets 2"
   expect aim_by("04-14", in_2027("03-01"), 2, day => day.weekday() == 3)
     == "debit 04-14, send 03-24, delay 0, aim 03-10, gets 2"
+}
+
+test "a postponed debit can have spare days" {
+  (due, start) = (in_2027("01-29"), in_2027("01-15"))
+  answer = aimed_collection(due, Period.standard(), england_2027, start, _ => true, 5)
+  expect summary(answer) == "debit 02-01, send 01-17, delay 1, aim 01-15, gets 2"
+  expect answer.collection.banking_days_owed == 10
+}
+
+test "with a period of zero, spare days go back as far as the agreement" {
+  (made, expected) = each(("2026-11-02", "aim 01-27, gets 2"), ("2027-01-28", "aim 01-28, gets 1"))
+  (due, start) = (in_2027("01-30"), in_2027("01-04"))
+  answer = aimed_collection(due, agreed(0, made), england_2027, start, is_weekday, 2)
+  expect summary(answer) == "debit 02-01, send 01-29, delay 0, {expected}"
+  expect answer.collection.banking_days_owed == 0
+}
+
+test "the payer's week may differ from the office's" {
+  (due, start) = (in_2027("01-29"), in_2027("01-04"))
+  answer = aimed_collection(due, Period.of(15), is_sunday_to_thursday, start, is_weekday, 2)
+  expect summary(answer) == "debit 01-31, send 01-08, delay 0, aim 01-06, gets 2"
+  expect answer.collection.banking_days_owed == 15
 }
 
 test "the office has to know each day on the way back, and nothing earlier" {
@@ -138,6 +160,23 @@ test "before the agreement, the payer's unknown days are needed just if they dec
   expect summary(
     aimed_collection(in_2027("01-11"), agreed(3, "2027-01-04"), england_2027, start, is_weekday, 5)
   ) == "debit 01-11, send 01-05, delay 0, aim 01-04, gets 1"
+}
+
+// The same office, if its lookup doesn't know 2026-12-29.
+fn aim_over_the_break(spare_days: Int) -> Text {
+  (due, start, period) = (in_2027("01-14"), date("2026-12-01"), agreed(3, "2027-01-07"))
+  answer = aimed_collection(due, period, england_2027, start, day => {
+    if day == date("2026-12-29") { none } else { has_a_break(day) }
+  }, spare_days)
+
+  summary(answer)
+}
+
+test "an unknown office day on the way back is named before the payer's, even if it's met later" {
+  due = in_2027("01-14")
+  expect aim_over_the_break(1) == "debit 01-14, send 01-08, delay 0, aim 01-07, gets 1"
+  expect aim_over_the_break(2) fails NoCollection.unknown_payer_day(due, date("2026-12-31"))
+  expect aim_over_the_break(3) fails NoCollection.unknown_office_day(due, date("2026-12-29"))
 }
 
 fn office_2027(day: Date) -> Bool? {

@@ -6,6 +6,8 @@ pub fn date(text: Str) -> Date { Date.parse(text) else panic("not a date: {text}
 
 pub fn is_weekday(day: Date) -> Bool { day.weekday() <= 5 }
 
+pub fn is_sunday_to_thursday(day: Date) -> Bool { day.weekday() is not 5 | 6 }
+
 // Weekdays, apart from the bank holidays of England around Easter and Christmas 2027.
 pub fn is_open_in_england(day: Date) -> Bool {
   holidays = ["2027-03-26", "2027-03-29", "2027-12-27", "2027-12-28", "2028-01-03"]

@@ -167,6 +167,30 @@ test "unknown days are met on the way to the usual debit, then back from it, the
   ) fails problem
 }
 
+// A debit that's due on 01-29 and put off to 02-04, if the payer's lookup doesn't know these days.
+fn postponed_without(unknown: [Str]) -> Text {
+  answer = collection(in_2027("01-29"), Period.standard(), day => {
+    if unknown.map(in_2027).has(day) { none } else { england_2027(day) }
+  }, in_2027("01-20"), is_weekday)
+
+  summary(answer)
+}
+
+test "a postponed debit doesn't need the payer to know its send day, or any day after the debit" {
+  expect postponed_without([]) == "debit 02-04, send 01-20, 10 owed, delay 4"
+  expect postponed_without(["01-20", "02-05"]) == "debit 02-04, send 01-20, 10 owed, delay 4"
+}
+
+test "a postponed debit names the usual debit day, then the latest before it, then the next" {
+  due = in_2027("01-29")
+  expect postponed_without(["01-25", "01-29"]) fails :unknown_payer_day(due, due)
+  expect postponed_without(["01-22", "01-25", "02-02"]) fails :unknown_payer_day(
+    due,
+    in_2027("01-25"),
+  )
+  expect postponed_without(["02-02", "02-03"]) fails :unknown_payer_day(due, in_2027("02-02"))
+}
+
 test "a call fails if no debit is ever served" {
   (due, start, period) = (in_2027("01-29"), in_2027("01-04"), Period.standard())
   problem = NoCollection.no_debit_served(due)

@@ -1,7 +1,7 @@
 // Plans under an agreement that may not have been made yet on the planned day.
 
 import time { Date }
-import ./calendars { date, england_2027 }
+import ./calendars { date, england_2027, is_sunday_to_thursday }
 import ./notice_period { CheckedPlan, Period, Plan, check_plan, check_plans, shortened_period }
 
 fn in_2027(day: Str) -> Date { date("2027-{day}") }
@@ -54,4 +54,28 @@ test "an unknown day doesn't fail a plan that gives the standard without it" {
   })
 
   expect not answer.is_late()
+}
+
+test "a plan is judged by its own day when the debit moves over Easter" {
+  (send_on, days_late, owed) = each(
+    ("2027-03-11", 0, 10),
+    ("2027-03-12", 1, 10),
+    ("2027-03-19", 6, 10),
+    ("2027-03-22", 0, 3),  // The agreement's date, and the deadline.
+    ("2027-03-29", 3, 3),
+  )
+
+  answer = checked("03-26", send_on, agreed(3, "2027-03-22"))
+  expect answer.deadline.debit == in_2027("03-30") and answer.deadline.send_by == in_2027("03-22")
+  expect answer.banking_days_late == days_late and answer.is_late() == (days_late > 0)
+  expect answer.banking_days_owed == owed
+}
+
+test "a plan follows the payer's week, which may run from Sunday to Thursday" {
+  (send_on, days_late) = each(("01-09", 0), ("01-10", 1))
+  sunday_week = Plan { due: in_2027("01-29"), send_on: in_2027(send_on) }
+  answer = check_plan(sunday_week, Period.of(15), is_sunday_to_thursday)
+  expect answer.deadline.debit == in_2027("01-31") and answer.deadline.send_by == in_2027("01-09")
+  expect answer.banking_days_late == days_late and answer.is_late() == (days_late > 0)
+  expect answer.banking_days_owed == 15
 }
