@@ -1,13 +1,8 @@
 import time { Date }
-import ./calendars { date, england_2027, is_sunday_to_thursday, is_weekday }
+import ./calendars { agreed, date, england_2027, in_2027, is_sunday_to_thursday, is_weekday }
 import ./notice_period {
   AimedCollection, NegativeSpareDays, NoCollection, Period, aimed_collection, aimed_collections,
-  shortened_period,
 }
-
-fn in_2027(day: Str) -> Date { date("2027-{day}") }
-
-fn agreed(days: Int, made: Str) -> Period { shortened_period(days, "Mandate 4471", date(made)) }
 
 fn summary(answer: AimedCollection) -> Text {
   found = answer.collection
@@ -133,7 +128,7 @@ test "an agreement's date doesn't matter if the send day is owed the standard or
 }
 
 // An office that's shut from 2026-12-31 to 01-06.
-fn has_a_break(day: Date) -> Bool {
+fn shuts_for_new_year(day: Date) -> Bool {
   is_weekday(day) and not date("2026-12-31") <= day <= in_2027("01-06")
 }
 
@@ -143,17 +138,17 @@ test "before the agreement, the payer's unknown days are needed just if they dec
   (thursday, monday) = (in_2027("01-14"), in_2027("01-18"))
   expect summary(aimed_collection(thursday, period, england_2027, start, is_weekday, each(6, 7)))
     == "debit 01-14, send 01-08, delay 0, aim 01-07, gets 1"
-  expect summary(aimed_collection(thursday, period, england_2027, start, has_a_break, 1))
+  expect summary(aimed_collection(thursday, period, england_2027, start, shuts_for_new_year, 1))
     == "debit 01-14, send 01-08, delay 0, aim 01-07, gets 1"
   expect aimed_collection(
     thursday,
     period,
     england_2027,
     start,
-    has_a_break,
+    shuts_for_new_year,
     2,
   ) fails NoCollection.unknown_payer_day(thursday, date("2026-12-31"))
-  expect summary(aimed_collection(monday, period, england_2027, start, has_a_break, 99))
+  expect summary(aimed_collection(monday, period, england_2027, start, shuts_for_new_year, 99))
     == "debit 01-18, send 01-12, delay 0, aim 2026-12-01, gets 25"
 
   // Even if 2026-12-31 and 12-30 were banking days, there'd be only eight before 01-11.
@@ -163,10 +158,10 @@ test "before the agreement, the payer's unknown days are needed just if they dec
 }
 
 // The same office, if its lookup doesn't know 2026-12-29.
-fn aim_over_the_break(spare_days: Int) -> Text {
+fn aim_over_new_year(spare_days: Int) -> Text {
   (due, start, period) = (in_2027("01-14"), date("2026-12-01"), agreed(3, "2027-01-07"))
   answer = aimed_collection(due, period, england_2027, start, day => {
-    if day == date("2026-12-29") { none } else { has_a_break(day) }
+    if day == date("2026-12-29") { none } else { shuts_for_new_year(day) }
   }, spare_days)
 
   summary(answer)
@@ -174,9 +169,9 @@ fn aim_over_the_break(spare_days: Int) -> Text {
 
 test "an unknown office day on the way back is named before the payer's, even if it's met later" {
   due = in_2027("01-14")
-  expect aim_over_the_break(1) == "debit 01-14, send 01-08, delay 0, aim 01-07, gets 1"
-  expect aim_over_the_break(2) fails NoCollection.unknown_payer_day(due, date("2026-12-31"))
-  expect aim_over_the_break(3) fails NoCollection.unknown_office_day(due, date("2026-12-29"))
+  expect aim_over_new_year(1) == "debit 01-14, send 01-08, delay 0, aim 01-07, gets 1"
+  expect aim_over_new_year(2) fails NoCollection.unknown_payer_day(due, date("2026-12-31"))
+  expect aim_over_new_year(3) fails NoCollection.unknown_office_day(due, date("2026-12-29"))
 }
 
 fn office_2027(day: Date) -> Bool? {

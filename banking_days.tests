@@ -1,4 +1,4 @@
-import ./calendars { date, is_open_in_england, is_weekday, knows_2027 }
+import ./calendars { date, england_2027, is_open_in_england, is_weekday }
 
 fn day(text: Str) -> DayNumber { date(text).day_number() }
 
@@ -36,17 +36,17 @@ test "a count leaves out its first day and includes its last" {
 test "unknown days only matter to a shortfall if the known ones leave one" {
   // There are four banking days between these, and two unknown ones.
   (after, before) = (day("2026-12-29"), day("2027-01-07"))
-  expect shortfall(after, before, each(0..=4), knows_2027) == 0
-  expect shortfall(after, before, each(5, 6, 7), knows_2027) fails UnknownDay {
+  expect shortfall(after, before, each(0..=4), england_2027) == 0
+  expect shortfall(after, before, each(5, 6, 7), england_2027) fails UnknownDay {
     day: day("2026-12-31"),
   }
 
-  expect shortfall(day("2026-12-31"), before, 7, knows_2027) == 3
+  expect shortfall(day("2026-12-31"), before, 7, england_2027) == 3
 }
 
 test "a tally counts unknown days as banking days, and names the latest" {
   before = day("2027-01-07")
-  expect tally(day("2026-12-29"), before, knows_2027)
+  expect tally(day("2026-12-29"), before, england_2027)
     == Tally { possible: 6, unknown: day("2026-12-31") }
-  expect tally(day("2026-12-31"), before, knows_2027) == Tally { possible: 4, unknown: none }
+  expect tally(day("2026-12-31"), before, england_2027) == Tally { possible: 4, unknown: none }
 }

@@ -1,8 +1,15 @@
-// Dates and calendars that the tests share.
+// Dates, periods and calendars that the tests share.
 
 import time { Date }
+import ./notice_period { Period, shortened_period }
 
 pub fn date(text: Str) -> Date { Date.parse(text) else panic("not a date: {text}") }
+
+pub fn in_2027(day: Str) -> Date { date("2027-{day}") }
+
+pub fn shifted(day: Date, days: Int) -> Date { day.plus_days(days) else panic("out of dates") }
+
+pub fn agreed(days: Int, made: Str) -> Period { shortened_period(days, "Mandate 4471", date(made)) }
 
 pub fn is_weekday(day: Date) -> Bool { day.weekday() <= 5 }
 
@@ -14,13 +21,7 @@ pub fn is_open_in_england(day: Date) -> Bool {
   is_weekday(day) and not holidays.any(holiday => date(holiday) == day)
 }
 
-// Weekdays, apart from two days after Christmas. It doesn't know any day outside 2027.
-pub fn knows_2027(day: Date) -> Bool? {
-  if day.year != 2027 { return none }
-  is_weekday(day) and day != date("2027-12-27") and day != date("2027-12-28")
-}
-
-// The same, and closed over Easter too.
+// The same, from a lookup that doesn't know any day outside 2027.
 pub fn england_2027(day: Date) -> Bool? {
   if day.year != 2027 { return none }
   is_open_in_england(day)

@@ -1,12 +1,6 @@
 import time { Date }
-import ./calendars { date, england_2027, is_weekday }
-import ./notice_period {
-  Collection, NoCollection, Period, collection, collections, deadline, shortened_period,
-}
-
-fn in_2027(day: Str) -> Date { date("2027-{day}") }
-
-fn agreed(days: Int, made: Str) -> Period { shortened_period(days, "Mandate 4471", date(made)) }
+import ./calendars { agreed, date, england_2027, in_2027, is_weekday }
+import ./notice_period { Collection, NoCollection, Period, collection, collections, deadline }
 
 fn summary(answer: Collection) -> Text {
   days = "debit {answer.debit}, send {answer.send_on}".replace("2027-", "")
@@ -96,22 +90,23 @@ test "the office needn't know a day that's too late under the standard period" {
 }
 
 // An office that's shut from 2026-12-24 to 01-03.
-fn takes_a_break(day: Date) -> Bool {
+fn shuts_for_christmas(day: Date) -> Bool {
   is_weekday(day) and not date("2026-12-24") <= day <= in_2027("01-03")
 }
 
 test "the payer's days aren't needed from before the first notice could go out" {
   (due, start, period) = (in_2027("01-08"), date("2026-12-28"), Period.standard())
-  expect collect_by("01-08", start, takes_a_break) == "debit 01-19, send 01-04, 10 owed, delay 7"
-  expect collections([due, due], period, england_2027, start, takes_a_break).size == 2
+  expect collect_by("01-08", start, shuts_for_christmas)
+    == "debit 01-19, send 01-04, 10 owed, delay 7"
+  expect collections([due, due], period, england_2027, start, shuts_for_christmas).size == 2
   expect collection(due, period, day => {
     if day <= in_2027("01-15") { england_2027(day) } else { none }
-  }, start, takes_a_break) fails :unknown_payer_day(due, in_2027("01-16"))
+  }, start, shuts_for_christmas) fails :unknown_payer_day(due, in_2027("01-16"))
 }
 
 test "the payer's days aren't needed once the known ones give what's owed" {
   (due, start, period) = (in_2027("01-07"), date("2026-11-01"), agreed(3, "2026-11-02"))
-  expect summary(collection(due, period, england_2027, start, takes_a_break))
+  expect summary(collection(due, period, england_2027, start, shuts_for_christmas))
     == "debit 01-07, send 2026-12-23, 3 owed, delay 0"
 }
 
@@ -126,14 +121,6 @@ test "a payer's day is needed if it decides whether the debit is kept" {
     in_2027("01-14"),
     date("2026-12-31"),
   )
-}
-
-test "no day is needed if no debit is served however they turn out" {
-  (due, start, period) = (in_2027("01-29"), in_2027("01-04"), Period.standard())
-  problem = NoCollection.no_debit_served(due)
-  expect collection(due, period, _ => none, start, _ => false) fails problem
-  expect collection(due, period, england_2027, date("9999-12-21"), _ => none) fails problem
-  expect collection(due, Period.of(1 << 56), england_2027, start, is_weekday) fails problem
 }
 
 test "unknown days are met on the way to the usual debit, then back from it, then forward" {
@@ -191,14 +178,21 @@ test "a postponed debit names the usual debit day, then the latest before it, th
   expect postponed_without(["02-02", "02-03"]) fails :unknown_payer_day(due, in_2027("02-02"))
 }
 
-test "a call fails if no debit is ever served" {
+test "a call fails if no debit is ever served, however any unknown days turn out" {
   (due, start, period) = (in_2027("01-29"), in_2027("01-04"), Period.standard())
   problem = NoCollection.no_debit_served(due)
+
+  // The office never sends, or the payer has no banking day.
   expect collection(due, period, is_weekday, start, _ => false) fails problem
-  expect collection(due, period, is_weekday, date("9999-12-31"), is_weekday) fails problem
   expect collection(due, period, england_2027, start, _ => false) fails problem
+  expect collection(due, period, _ => none, start, _ => false) fails problem
   expect collection(due, period, _ => false, start, is_weekday) fails problem
+
+  // The period doesn't fit between the start and the last date.
+  expect collection(due, period, is_weekday, date("9999-12-31"), is_weekday) fails problem
+  expect collection(due, period, england_2027, date("9999-12-21"), _ => none) fails problem
   expect collection(due, Period.of(1 << 56), is_weekday, start, is_weekday) fails problem
+  expect collection(due, Period.of(1 << 56), england_2027, start, is_weekday) fails problem
 }
 
 test "the first and last dates of all can be used" {

@@ -1,7 +1,7 @@
 // Compares the package with a slow model that follows the owner's words, on generated calendars.
 
 import time { Date }
-import ./calendars { date }
+import ./calendars { date, shifted }
 import ./notice_period { AimedCollection, Collection, NoCollection, Period, Plan }
 
 type Offset = Int where -40 <= it <= 40
@@ -9,8 +9,6 @@ type Days = Int where 0 <= it <= 14
 
 // The offsets from here cover a new year and a leap day.
 fn day_at(offset: Int) -> Date { shifted(date("2028-01-25"), offset) }
-
-fn shifted(day: Date, days: Int) -> Date { day.plus_days(days) else panic("out of dates") }
 
 data Calendar { has_weekends: Bool, holidays: List<Offset> }
 

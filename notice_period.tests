@@ -1,6 +1,6 @@
 import system { FakeLog }
 import unicode
-import ./calendars { date, is_open_in_england, is_weekday, knows_2027 }
+import ./calendars { date, england_2027, is_open_in_england, is_weekday }
 
 test "the standard period is ten banking days, and a longer one is allowed" {
   expect Period.standard().banking_days == 10
@@ -245,10 +245,10 @@ test "a list of plans fails at its first due date that has no deadline" {
 
 test "a due date beyond the holiday list fails, until the list is extended" {
   due = date("2028-01-04")
-  expect deadline(due, Period.standard(), knows_2027) fails :unknown_day(due, due)
+  expect deadline(due, Period.standard(), england_2027) fails :unknown_day(due, due)
 
   checked = check_plan(plan("2028-01-04", "2027-12-16"), Period.standard(), day => {
-    if day.year == 2028 { is_weekday(day) and day != date("2028-01-03") } else { knows_2027(day) }
+    if day.year == 2028 { is_weekday(day) and day != date("2028-01-03") } else { england_2027(day) }
   })
 
   expect checked.deadline.send_by == date("2027-12-15") and checked.banking_days_late == 1
@@ -257,19 +257,19 @@ test "a due date beyond the holiday list fails, until the list is extended" {
 test "a list fails at its first due date that needs an unknown day" {
   schedule = [date("2027-12-31"), date("2028-02-01"), date("2028-01-04")]
   plans = schedule.map(due => Plan { due, send_on: date("2027-12-01") })
-  expect deadline(schedule[0], Period.standard(), knows_2027).send_by == date("2027-12-14")
+  expect deadline(schedule[0], Period.standard(), england_2027).send_by == date("2027-12-14")
 
   due = date("2028-02-01")
-  expect deadlines(schedule, Period.standard(), knows_2027) fails :unknown_day(due, due)
-  expect check_plans(plans, Period.standard(), knows_2027) fails :unknown_day(due, due)
+  expect deadlines(schedule, Period.standard(), england_2027) fails :unknown_day(due, due)
+  expect check_plans(plans, Period.standard(), england_2027) fails :unknown_day(due, due)
 }
 
 test "the send day may be unknown, but the day after it may not" {
   unknown = date("2026-12-31")
-  expect deadline(date("2027-01-15"), Period.standard(), knows_2027).send_by == unknown
+  expect deadline(date("2027-01-15"), Period.standard(), england_2027).send_by == unknown
 
   due = date("2027-01-14")
-  expect deadline(due, Period.standard(), knows_2027) fails :unknown_day(due, unknown)
+  expect deadline(due, Period.standard(), england_2027) fails :unknown_day(due, unknown)
 }
 
 test "the first date of all is never needed, since no send day comes before it" {
@@ -284,14 +284,14 @@ test "the first date of all is never needed, since no send day comes before it" 
 
 test "a plan needs the days up to its own only if it's late" {
   period = Period.standard()
-  expect not check_plan(plan("2027-12-31", "2026-06-01"), period, knows_2027).is_late()
-  expect check_plan(plan("2027-12-31", "2027-12-31"), period, knows_2027).banking_days_late == 11
+  expect not check_plan(plan("2027-12-31", "2026-06-01"), period, england_2027).is_late()
+  expect check_plan(plan("2027-12-31", "2027-12-31"), period, england_2027).banking_days_late == 11
 
   // This comes before the second plan's failure, though that one has no deadline at all.
   plans = [plan("2027-12-31", "9999-12-31"), plan("2028-01-04", "2027-12-01")]
   (due, unknown) = (date("2027-12-31"), date("2028-01-01"))
-  expect check_plan(plans[0], period, knows_2027) fails :unknown_day(due, unknown)
-  expect check_plans(plans, period, knows_2027) fails :unknown_day(due, unknown)
+  expect check_plan(plans[0], period, england_2027) fails :unknown_day(due, unknown)
+  expect check_plans(plans, period, england_2027) fails :unknown_day(due, unknown)
 }
 
 test "unknown days are met on the way to the debit, then back from it, then on to the plan's day" {
@@ -326,9 +326,9 @@ test "an agreement that isn't made until 2099 doesn't shorten a notice in 2027" 
 test "an agreement may be dated on the send day, and a plan from before it is flagged" {
   period = shortened_period(3, "Mandate 4471", date("2027-01-25"))
   early = plan("2027-01-29", "2027-01-20")
-  expect deadline(early.due, period, knows_2027).send_by == date("2027-01-25")
-  expect check_plan(early, period, knows_2027).banking_days_late == 4
-  expect check_plan(early, period, is_weekday) == check_plan(early, period, knows_2027)
+  expect deadline(early.due, period, england_2027).send_by == date("2027-01-25")
+  expect check_plan(early, period, england_2027).banking_days_late == 4
+  expect check_plan(early, period, is_weekday) == check_plan(early, period, england_2027)
 }
 
 test "an agreement dated after the send day fails the due date, and any plan for it" {
@@ -336,32 +336,32 @@ test "an agreement dated after the send day fails the due date, and any plan for
   period = shortened_period(3, "Mandate 4471", made)
   problem = NoDeadline.agreement_too_late(due, send_by, "Mandate 4471", made)
   any_plan = plan("2027-01-29", each("2027-01-20", "2027-01-26", "9999-12-31"))
-  expect deadline(due, period, knows_2027) fails problem
+  expect deadline(due, period, england_2027) fails problem
   expect deadline(due, period, is_weekday) fails problem
-  expect check_plan(any_plan, period, knows_2027) fails problem
+  expect check_plan(any_plan, period, england_2027) fails problem
   expect check_plan(any_plan, period, is_weekday) fails problem
 
   // Of these, only the first has an answer, and the last needs an unknown day.
   schedule = [date("2027-02-26"), due, date("2028-01-04")]
   plans = schedule.map(day => Plan { due: day, send_on: made })
-  expect deadlines(schedule, period, knows_2027) fails problem
-  expect check_plans(plans, period, knows_2027) fails problem
+  expect deadlines(schedule, period, england_2027) fails problem
+  expect check_plans(plans, period, england_2027) fails problem
 }
 
 test "with a period of zero, an agreement dated on the day of the debit is too late" {
   (sunday, monday) = (date("2027-01-31"), date("2027-02-01"))
-  answer = deadline(sunday, shortened_period(0, "Mandate 4471", sunday), knows_2027)
+  answer = deadline(sunday, shortened_period(0, "Mandate 4471", sunday), england_2027)
   expect answer.debit == monday and answer.send_by == sunday
   expect deadline(
     sunday,
     shortened_period(0, "Mandate 4471", monday),
-    knows_2027,
+    england_2027,
   ) fails :agreement_too_late(sunday, sunday, "Mandate 4471", monday)
 }
 
 test "a period that isn't below the standard keeps its agreement, whatever the date" {
   made = date("2099-01-01")
-  answer = deadline(date("2027-01-29"), shortened_period(10, "Mandate 4471", made), knows_2027)
+  answer = deadline(date("2027-01-29"), shortened_period(10, "Mandate 4471", made), england_2027)
   expect answer.send_by == date("2027-01-14")
   expect answer.period.agreement == Agreement { name: "Mandate 4471", date: made }
 }
@@ -369,7 +369,7 @@ test "a period that isn't below the standard keeps its agreement, whatever the d
 test "a failure to find the send day comes before one for the agreement" {
   period = shortened_period(9, "Mandate 4471", date("2099-01-01"))
   (due, unknown, early) = (date("2027-01-04"), date("2026-12-31"), date("0000-01-05"))
-  expect deadline(due, period, knows_2027) fails :unknown_day(due, unknown)
+  expect deadline(due, period, england_2027) fails :unknown_day(due, unknown)
   expect deadline(early, period, is_weekday) fails :no_send_day(early)
 }
 

@@ -2,7 +2,7 @@
 // out. model.tests checks the answers that it gives when every day is known.
 
 import time { Date }
-import ./calendars { date }
+import ./calendars { date, shifted }
 import ./notice_period { NoCollection }
 
 // Days are counted from a week before the due date, and are close so that hidden ones often matter.
@@ -16,7 +16,7 @@ data Case { payer: Calendar, office: Calendar, days: Days, made: Near, start: Ne
 
 const middle = date("2028-01-18")
 
-fn day_at(offset: Int) -> Date { middle.plus_days(offset) else panic("out of dates") }
+fn day_at(offset: Int) -> Date { shifted(middle, offset) }
 
 // Bit n of `outcome` says whether the nth hidden day is open. With no outcome, they're unknown.
 fn Calendar.answer(self, day: Date, outcome: Int?) -> Bool? {

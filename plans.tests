@@ -1,12 +1,8 @@
 // Plans under an agreement that may not have been made yet on the planned day.
 
 import time { Date }
-import ./calendars { date, england_2027, is_sunday_to_thursday }
-import ./notice_period { CheckedPlan, Period, Plan, check_plan, check_plans, shortened_period }
-
-fn in_2027(day: Str) -> Date { date("2027-{day}") }
-
-fn agreed(days: Int, made: Str) -> Period { shortened_period(days, "Mandate 4471", date(made)) }
+import ./calendars { agreed, date, england_2027, in_2027, is_sunday_to_thursday }
+import ./notice_period { CheckedPlan, Period, Plan, check_plan, check_plans }
 
 // For a payer in England.
 fn checked(due: Str, send_on: Str, period: Period) -> CheckedPlan {

@@ -2,12 +2,7 @@
 
 import notice_period { Period, Plan }
 import time { Date }
-
-fn is_weekday(day: Date) -> Bool { day.weekday() <= 5 }
-
-fn verify(holds: Bool, what: Str) {
-  if not holds { panic("wrong answer for {what}") }
-}
+import ./common { first, is_weekday, last, verify }
 
 fn main() {
   schedule = List.filled_by(1_000_000, day => Date.from_day_number(day))
@@ -21,8 +16,6 @@ fn main() {
   checked = notice_period.check_plans(plans, Period.standard(), is_weekday)
   verify(checked.count(one => one.banking_days_late == 11) == plans.size, "its plans")
 
-  first = Date { year: 0, month: 1, day: 1 }
-  last = Date { year: 9999, month: 12, day: 31 }
   span = time.days_between(first, last)
   longest =
     notice_period.check_plan(Plan { due: last, send_on: last }, Period.of(span - 1), _ => true)

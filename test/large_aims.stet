@@ -2,15 +2,7 @@
 
 import notice_period { Period }
 import time { Date }
-
-const first = Date { year: 0, month: 1, day: 1 }
-const last = Date { year: 9999, month: 12, day: 31 }
-
-fn is_weekday(day: Date) -> Bool { day.weekday() <= 5 }
-
-fn verify(holds: Bool, what: Str) {
-  if not holds { panic("wrong answer for {what}") }
-}
+import ./common { first, is_weekday, last, verify }
 
 fn main() {
   standard = Period.standard()
