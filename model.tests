@@ -5,7 +5,9 @@ import ./calendars { date, shifted }
 import ./notice_period { AimedCollection, Collection, NoCollection, Period, Plan }
 
 type Offset = Int where -40 <= it <= 40
+type Near = Int where -15 <= it <= 15
 type Days = Int where 0 <= it <= 14
+type Spare = Int where 0 <= it <= 20
 
 // The offsets from here cover a new year and a leap day.
 fn day_at(offset: Int) -> Date { shifted(date("2028-01-25"), offset) }
@@ -155,8 +157,6 @@ test "a plan is judged by its own deadline" (days: Days, due: Offset, sent: Offs
   expect checked.banking_days_late <= max(0, time.days_between(send_by, plan.send_on))
 }
 
-type Near = Int where -15 <= it <= 15
-
 // What a collection is worked out from. The office's calendar is open when it can send, apart from
 // one long closure.
 data Case {
@@ -214,7 +214,8 @@ test "collections agree with the model" (case: Case) {
   expect answer.is_postponed() == (debit != usual)
 }
 
-// Whether the ticket lets this answer need `day`, from either lookup.
+// Whether `day` is in the span outside which neither lookup can change this answer. A day inside it
+// needn't matter, and outcomes.tests checks just which do.
 fn Case.may_need(self, answer: Collection, day: Date) -> Bool {
   earliest = if answer.is_postponed() { day_at(@start) } else { answer.send_on }
   (earliest <= day or answer.due <= day) and day <= answer.debit
@@ -252,8 +253,6 @@ test "a collection gets its true answer, or fails for an unknown day that it nee
 
   expect answer == truth
 }
-
-type Spare = Int where 0 <= it <= 20
 
 // The days that the office goes back by, latest first, if no agreement stops it.
 fn Case.days_back(self, send_on: Date, asked: Spare) -> List<Date> {
