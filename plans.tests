@@ -1,6 +1,5 @@
 // Plans under an agreement that may not have been made yet on the planned day.
 
-import time { Date }
 import ./calendars { agreed, date, england_2027, in_2027, is_sunday_to_thursday }
 import ./notice_period { CheckedPlan, Period, Plan, check_plan, check_plans }
 
