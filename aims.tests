@@ -1,8 +1,4 @@
-import time { Date }
 import ./calendars { agreed, date, england_2027, in_2027, is_sunday_to_thursday, is_weekday }
-import ./notice_period {
-  AimedCollection, NegativeSpareDays, NoCollection, Period, aimed_collection, aimed_collections,
-}
 
 fn summary(answer: AimedCollection) -> Text {
   found = answer.collection

@@ -1,6 +1,4 @@
-import time { Date }
 import ./calendars { agreed, date, england_2027, in_2027, is_weekday }
-import ./notice_period { Collection, NoCollection, Period, collection, collections, deadline }
 
 fn summary(answer: Collection) -> Text {
   days = "debit {answer.debit}, send {answer.send_on}".replace("2027-", "")
