@@ -408,6 +408,23 @@ spec fn has_no_surplus(
   }
 }
 
+// A hint for the search, which names the day that `is_delay` has to find.
+proof fn usual_day_gives_the_delay(
+  delay: Int,
+  due: Int,
+  usual: Int,
+  debit: Int,
+  payer: readonly fn(Date) -> Bool?,
+) {
+  claim if moves_to(due, usual, payer)
+      and usual <= debit
+      and is_banking(debit, payer)
+      and knows_between(usual, debit, payer)
+      and delay == (if debit == usual { 0 } else { between(usual, debit, payer) + 1 }) {
+    is_delay(delay, due, debit, payer)
+  }
+}
+
 // Returns the collection for one due date.
 pub fn collection(
   due: Date,

@@ -17,7 +17,10 @@ must not panic
 must terminate
 
 part periods, agreement_names, deadlines, plans, collections, aims
-part laws, collection_laws, aim_laws, doubt_laws, aim_doubt_laws
+
+// The laws are the promises that compare two calls, and the lemmas only help to prove things.
+part laws/no_guess, laws/no_needless_failure, laws/outcomes
+part lemmas/counting, lemmas/collection_outcomes, lemmas/aim_outcomes
 
 import time { Date, DayNumber }
 import unicode

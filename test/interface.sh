@@ -14,7 +14,7 @@ must terminate'
 
 # The ban only covers `shortened_period`, so a new module, call, constant or format could give a
 # short period or send day without it. Before you list one below, make sure that it can't.
-expect "$(grep -l '^pub module' *.stet)" notice_period.stet
+expect "$(grep -l '^pub module' *.stet */*.stet)" notice_period.stet
 
 # Each line is cut off after its name, and the files' headings are left out.
 names=$(stet doc --quiet notice_period.stet |

@@ -1,71 +1,79 @@
-// The law of doubt_laws.stet, for a collection with spare days: a call fails for an unknown day
-// only if two outcomes differ in that day alone, and have different answers.
+// Lemmas that the laws use, on what becomes of an aim day when its unknown days turn out.
 
 part of notice_period
 
-// Whether there's an aim day in the first outcome, and not the same answer in the second.
-spec fn aims_differ(
-  due: Date,
-  period: Period,
-  start: Date,
+// These show that an aim day is the same in every outcome.
+
+proof fn the_aim_is_still_right(
+  aim_on: Int,
+  spare_days: Int,
+  found: Collection,
   wanted: Int,
+  start: Int,
   payer: readonly fn(Date) -> Bool?,
   office: readonly fn(Date) -> Bool?,
-  other_payer: readonly fn(Date) -> Bool?,
-  other_office: readonly fn(Date) -> Bool?,
-) -> Bool {
-  aimed_collection(due, period, payer, start, office, wanted) returns one
-    and not (aimed_collection(due, period, other_payer, start, other_office, wanted) returns other
-      and other == one)
+  payer_outcome: readonly fn(Date) -> Bool?,
+  office_outcome: readonly fn(Date) -> Bool?,
+) {
+  require fills_in(payer_outcome, payer), fills_in(office_outcome, office)
+  require is_aim(aim_on, spare_days, found, wanted, payer, start, office)
+  claim is_aim(aim_on, spare_days, found, wanted, payer_outcome, start, office_outcome)
+
+  (send_on, debit) = (found.send_on.day_number(), found.debit.day_number())
+  known_days_count_the_same(aim_on - 1, send_on, office, office_outcome)
+  prove every day in start..aim_on {
+    most_between(day, debit, payer_outcome) <= most_between(day, debit, payer)
+  } by {
+    closed_days_stay_closed(day, debit, payer, payer_outcome)
+  }
+
+  prove every day in aim_on..=send_on {
+    between(day, debit, payer_outcome) >= between(day, debit, payer)
+  } by {
+    known_days_still_count(day, debit, payer, payer_outcome)
+  }
 }
 
-// Whether the payer's `day` changes the answer, when its other unknown days are open from `from`
-// on, and so are all of the office's.
-spec fn payer_day_changes_aim(
-  day: Date,
-  from: Int,
-  due: Date,
-  period: Period,
-  start: Date,
-  wanted: Int,
-  payer: readonly fn(Date) -> Bool?,
-  office: readonly fn(Date) -> Bool?,
-) -> Bool {
-  aims_differ(
-    due,
-    period,
-    start,
-    wanted,
-    date => turns_out(payer, day, true, from, last_day, date),
-    date => all_open(office, date),
-    date => turns_out(payer, day, false, from, last_day, date),
-    date => all_open(office, date),
-  )
+// The last day before `end` on which the office is known to send, or `from` if there's none after.
+spec fn last_office_day(from: Int, end: Int, office: readonly fn(Date) -> Bool?) -> Int {
+  decreases end - from
+  claim if from < end { from <= result < end }
+  claim result == from or office_answer(result, office) == true
+  claim every later in result + 1..end { office_answer(later, office) != true }
+
+  if end - 1 <= from { return from }
+  if office_answer(end - 1, office) == true {
+    end - 1
+  } else {
+    last_office_day(from, end - 1, office)
+  }
 }
 
-// Whether the office's `day` changes the answer, when its other unknown days are open up to `to`,
-// and so are all of the payer's.
-spec fn office_day_changes_aim(
-  day: Date,
-  to: Int,
-  due: Date,
-  period: Period,
-  start: Date,
+// No right aim day is earlier than another, so there's only one.
+proof fn no_aim_is_earlier(
+  aim_on: Int,
+  spare_days: Int,
+  other: Int,
+  other_spare_days: Int,
+  found: Collection,
   wanted: Int,
+  start: Int,
   payer: readonly fn(Date) -> Bool?,
   office: readonly fn(Date) -> Bool?,
-) -> Bool {
-  aims_differ(
-    due,
-    period,
-    start,
-    wanted,
-    date => all_open(payer, date),
-    date => turns_out(office, day, true, first_day, to, date),
-    date => all_open(payer, date),
-    date => turns_out(office, day, false, first_day, to, date),
-  )
+) {
+  require is_aim(aim_on, spare_days, found, wanted, payer, start, office)
+  require is_aim(other, other_spare_days, found, wanted, payer, start, office)
+  claim aim_on <= other
+
+  send_on = found.send_on.day_number()
+  if other < aim_on {
+    an_open_day_adds_one(other - 1, other, aim_on - 1, send_on, office)
+    next = last_office_day(other, aim_on, office)
+    unknown_days_can_only_add(next, found.debit.day_number(), payer)
+  }
 }
+
+// These show that the day which a failure names could change the answer.
 
 proof fn known_days_hide_no_aim(
   due: Date,
@@ -310,69 +318,4 @@ proof fn an_office_day_that_changes_the_collection_changes_the_aim(
 ) {
   require office_day_changes_collection(day, to, due, period, start, payer, office), wanted >= 0
   claim office_day_changes_aim(day, to, due, period, start, wanted, payer, office)
-}
-
-pub proof fn an_aim_day_fails_only_for_a_day_that_could_change_it(
-  due: Date,
-  period: Period,
-  start: Date,
-  wanted: Int,
-  payer: readonly fn(Date) -> Bool?,
-  office: readonly fn(Date) -> Bool?,
-) {
-  claim if aimed_collection(
-    due, period, payer, start, office, wanted,
-  ) fails NoCollection.unknown_payer_day(_, day) {
-    payer(day) is none and any from in first_day..=day.day_number() {
-      payer_day_changes_aim(day, from, due, period, start, wanted, payer, office)
-    }
-  }
-
-  claim if aimed_collection(
-    due, period, payer, start, office, wanted,
-  ) fails NoCollection.unknown_office_day(_, day) {
-    office(day) is none and any to in first_day..=last_day {
-      office_day_changes_aim(day, to, due, period, start, wanted, payer, office)
-    }
-  }
-
-  a_collection_fails_only_for_a_day_that_could_change_it(due, period, start, payer, office)
-  if aimed_collection(
-    due, period, payer, start, office, wanted,
-  ) fails NoCollection.unknown_payer_day(_, day) {
-    if collection(due, period, payer, start, office) returns found {
-      a_payer_day_that_hides_the_aim_could_change_it(
-        day, found, due, period, start, wanted, payer, office,
-      )
-    } else {
-      prove every from in first_day..=day.day_number() {
-        if payer_day_changes_collection(day, from, due, period, start, payer, office) {
-          payer_day_changes_aim(day, from, due, period, start, wanted, payer, office)
-        }
-      } by {
-        known_days_hide_no_aim(
-          due,
-          period,
-          start,
-          wanted,
-          date => turns_out(payer, day, true, from, last_day, date),
-          date => all_open(office, date),
-        )
-      }
-    }
-  }
-
-  if aimed_collection(
-    due, period, payer, start, office, wanted,
-  ) fails NoCollection.unknown_office_day(_, day) {
-    if collection(due, period, payer, start, office) returns found {
-      an_office_day_that_hides_the_aim_could_change_it(
-        day, found, due, period, start, wanted, payer, office,
-      )
-    } else {
-      an_office_day_that_changes_the_collection_changes_the_aim(
-        day, last_day, due, period, start, wanted, payer, office,
-      )
-    }
-  }
 }

@@ -1,0 +1,284 @@
+// Lemmas that the laws use, on what becomes of a collection when its unknown days turn out.
+
+part of notice_period
+
+// These show that a collection is the same in every outcome.
+
+proof fn still_none_serves(
+  from: Int,
+  debit: Int,
+  period: Period,
+  payer: readonly fn(Date) -> Bool?,
+  office: readonly fn(Date) -> Bool?,
+  payer_outcome: readonly fn(Date) -> Bool?,
+  office_outcome: readonly fn(Date) -> Bool?,
+) {
+  require fills_in(payer_outcome, payer), fills_in(office_outcome, office)
+  require none_serves(from, debit, period, payer, office)
+  claim none_serves(from, debit, period, payer_outcome, office_outcome)
+
+  prove every day in from..debit {
+    most_between(day, debit, payer_outcome) <= most_between(day, debit, payer)
+  } by {
+    closed_days_stay_closed(day, debit, payer, payer_outcome)
+  }
+}
+
+proof fn still_none_is_served(
+  due: Int,
+  end: Int,
+  period: Period,
+  start: Int,
+  payer: readonly fn(Date) -> Bool?,
+  office: readonly fn(Date) -> Bool?,
+  payer_outcome: readonly fn(Date) -> Bool?,
+  office_outcome: readonly fn(Date) -> Bool?,
+) {
+  require fills_in(payer_outcome, payer), fills_in(office_outcome, office)
+  require none_is_served(due, end, period, payer, start, office)
+  claim none_is_served(due, end, period, payer_outcome, start, office_outcome)
+
+  prove every debit in due..end {
+    if none_serves(start, debit, period, payer, office) {
+      none_serves(start, debit, period, payer_outcome, office_outcome)
+    }
+  }
+}
+
+proof fn the_best_is_still_best(
+  debit: Int,
+  send_on: Int,
+  due: Int,
+  period: Period,
+  start: Int,
+  payer: readonly fn(Date) -> Bool?,
+  office: readonly fn(Date) -> Bool?,
+  payer_outcome: readonly fn(Date) -> Bool?,
+  office_outcome: readonly fn(Date) -> Bool?,
+) {
+  require fills_in(payer_outcome, payer), fills_in(office_outcome, office)
+  require is_best(debit, send_on, due, period, payer, start, office)
+  require is_banking(debit, payer_outcome), office_answer(send_on, office_outcome) == true
+  require gives_notice(send_on, debit, period, payer_outcome)
+  claim is_best(debit, send_on, due, period, payer_outcome, start, office_outcome)
+
+  unknown_days_can_only_add(send_on, debit, payer_outcome)
+  still_none_serves(send_on + 1, debit, period, payer, office, payer_outcome, office_outcome)
+  still_none_is_served(due, debit, period, start, payer, office, payer_outcome, office_outcome)
+}
+
+proof fn the_delay_is_the_same(
+  delay: Int,
+  due: Int,
+  debit: Int,
+  payer: readonly fn(Date) -> Bool?,
+  outcome: readonly fn(Date) -> Bool?,
+) {
+  require fills_in(outcome, payer), is_delay(delay, due, debit, payer)
+  claim is_delay(delay, due, debit, outcome)
+
+  prove every usual in due..=debit {
+    if moves_to(due, usual, payer) and knows_between(usual, debit + 1, payer) {
+      moves_to(due, usual, outcome)
+        and knows_between(usual, debit + 1, outcome)
+        and between(usual, debit + 1, outcome) == between(usual, debit + 1, payer)
+    }
+  } by {
+    known_days_count_the_same(usual, debit + 1, payer, outcome)
+  }
+}
+
+// With every day known, the call finds the one answer that's right.
+proof fn the_right_collection_is_found(
+  answer: Collection,
+  due: Date,
+  period: Period,
+  start: Date,
+  payer: readonly fn(Date) -> Bool?,
+  office: readonly fn(Date) -> Bool?,
+) {
+  require every day: Date { payer(day) is not none and office(day) is not none }
+  require is_collection(answer, due, period, payer, start, office)
+  claim collection(due, period, payer, start, office) == answer
+
+  if collection(due, period, payer, start, office) returns found {
+    prove is_collection(found, due, period, payer, start, office)
+    prove found.debit.day_number() == answer.debit.day_number()
+    prove found.delay == answer.delay
+  }
+}
+
+// These show that the day which a failure names could change the collection.
+
+proof fn the_best_is_found(
+  debit: Int,
+  send_on: Int,
+  due: Date,
+  period: Period,
+  start: Date,
+  payer: readonly fn(Date) -> Bool?,
+  office: readonly fn(Date) -> Bool?,
+  payer_outcome: readonly fn(Date) -> Bool?,
+  office_outcome: readonly fn(Date) -> Bool?,
+) {
+  spec (due_day, from) = (due.day_number(), start.day_number())
+
+  require settles(payer_outcome, payer), settles(office_outcome, office), debit <= last_day
+  require is_best(debit, send_on, due_day, period, payer, from, office)
+  require is_banking(debit, payer_outcome), office_answer(send_on, office_outcome) == true
+  require gives_notice(send_on, debit, period, payer_outcome)
+
+  claim collection(due, period, payer_outcome, start, office_outcome) returns found
+    and found.debit.day_number() == debit
+    and found.send_on.day_number() == send_on
+
+  the_best_is_still_best(
+    debit, send_on, due_day, period, from, payer, office, payer_outcome, office_outcome,
+  )
+  if collection(due, period, payer_outcome, start, office_outcome) returns found {
+    prove is_collection(found, due, period, payer_outcome, start, office_outcome)
+    prove found.debit.day_number() == debit
+  }
+}
+
+proof fn the_delay_counts_from_the_due_date(
+  delay: Int,
+  due: Int,
+  debit: Int,
+  lookup: readonly fn(Date) -> Bool?,
+) {
+  require is_delay(delay, due, debit, lookup)
+  claim delay == between(due - 1, debit + 1, lookup) - 1
+
+  prove every usual in due..=debit {
+    if moves_to(due, usual, lookup) {
+      between(due - 1, debit + 1, lookup) == between(usual, debit + 1, lookup) + 1
+    }
+  } by {
+    prove between(due - 1, usual, lookup) == 0
+  }
+}
+
+// Closing a day changes a collection if it's in the delay, or in a notice with none to spare.
+proof fn closing_a_day_changes_the_collection(
+  day: Date,
+  debit: Int,
+  send_on: Int,
+  due: Date,
+  period: Period,
+  start: Date,
+  open: readonly fn(Date) -> Bool?,
+  closed: readonly fn(Date) -> Bool?,
+  office: readonly fn(Date) -> Bool?,
+) {
+  require differ_on(day, open, closed)
+  require collection(due, period, open, start, office) returns found
+    and found.debit.day_number() == debit
+    and found.send_on.day_number() == send_on
+  require due.day_number() <= day.day_number() <= debit
+    or not gives_notice(send_on, debit, period, closed)
+  claim collections_differ(due, period, start, open, office, closed, office)
+
+  if collection(due, period, open, start, office) returns one
+      and collection(due, period, closed, start, office) returns other
+      and other == one {
+    the_delay_counts_from_the_due_date(one.delay, due.day_number(), debit, open)
+    the_delay_counts_from_the_due_date(one.delay, due.day_number(), debit, closed)
+    closing_a_day_takes_one(day, due.day_number() - 1, debit + 1, open, closed)
+  }
+}
+
+proof fn a_day_that_the_best_rests_on_could_change_it(
+  day: Date,
+  debit: Int,
+  send_on: Int,
+  due: Date,
+  period: Period,
+  start: Date,
+  payer: readonly fn(Date) -> Bool?,
+  office: readonly fn(Date) -> Bool?,
+) {
+  spec (at, owed) = (day.day_number(), days_owed(period, send_on))
+
+  require is_best(debit, send_on, due.day_number(), period, payer, start.day_number(), office)
+  require rests_on(at, debit, send_on, due.day_number(), period, payer), debit <= last_day
+
+  claim any from in first_day..=at {
+    payer_day_changes_collection(day, from, due, period, start, payer, office)
+  }
+
+  prove every from in first_day..=at {
+    if (day >= due and from == first_day) or tips(day, from, owed, send_on, debit, payer) {
+      payer_day_changes_collection(day, from, due, period, start, payer, office)
+    }
+  } by {
+    if from == first_day {
+      all_open_gives_the_most(
+        send_on,
+        debit,
+        payer,
+        date => turns_out(payer, day, true, from, last_day, date),
+      )
+    }
+
+    the_best_is_found(
+      debit,
+      send_on,
+      due,
+      period,
+      start,
+      payer,
+      office,
+      date => turns_out(payer, day, true, from, last_day, date),
+      date => all_open(office, date),
+    )
+    closing_a_day_changes_the_collection(
+      day,
+      debit,
+      send_on,
+      due,
+      period,
+      start,
+      date => turns_out(payer, day, true, from, last_day, date),
+      date => turns_out(payer, day, false, from, last_day, date),
+      date => all_open(office, date),
+    )
+  }
+
+  if day < due {
+    an_unknown_day_can_tip(day, owed, send_on, debit, payer)
+  } else {
+    prove payer_day_changes_collection(day, first_day, due, period, start, payer, office)
+  }
+}
+
+proof fn the_best_send_day_could_change_it(
+  day: Date,
+  to: Int,
+  debit: Int,
+  due: Date,
+  period: Period,
+  start: Date,
+  payer: readonly fn(Date) -> Bool?,
+  office: readonly fn(Date) -> Bool?,
+) {
+  spec send_on = day.day_number()
+
+  require is_best(debit, send_on, due.day_number(), period, payer, start.day_number(), office)
+  require office(day) is none, debit <= last_day
+
+  claim office_day_changes_collection(day, to, due, period, start, payer, office)
+
+  all_open_gives_the_most(send_on, debit, payer, date => all_open(payer, date))
+  the_best_is_found(
+    debit,
+    send_on,
+    due,
+    period,
+    start,
+    payer,
+    office,
+    date => all_open(payer, date),
+    date => turns_out(office, day, true, first_day, to, date),
+  )
+}
