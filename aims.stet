@@ -26,7 +26,7 @@ NegativeSpareDays is Shown {
 
 // The number of days on which the office is known to send, from `day` until just before `send_on`.
 pub spec fn days_to_spare(day: Int, send_on: Int, can_send: readonly fn(Date) -> Bool?) -> Int {
-  between(day - 1, send_on, can_send)
+  open_between(day - 1, send_on, can_send)
 }
 
 // Whether the office is known to get to `day`, by going back from `send_on` by `wanted` days on
@@ -40,10 +40,10 @@ pub spec fn goes_back_to(
 ) -> Bool {
   got = days_to_spare(day, send_on, can_send)
   start <= day <= send_on
-    and office_answer(day, can_send) == true
+    and is_open(day, can_send)
     and knows_between(day - 1, send_on, can_send)
     and got <= wanted
-    and (got == wanted or every earlier in start..day { office_answer(earlier, can_send) == false })
+    and (got == wanted or every earlier in start..day { is_closed(earlier, can_send) })
 }
 
 // Whether going back meets `day`, if the payer's unknown days are open: the office's days after it
@@ -61,8 +61,7 @@ pub spec fn is_met(
     and knows_between(day, send_on, can_send)
     and days_to_spare(day + 1, send_on, can_send) < wanted
     and every later in day + 1..=send_on {
-      office_answer(later, can_send) == false
-        or not falls_short(later, debit, found.period, is_banking_day)
+      is_closed(later, can_send) or not falls_short(later, debit, found.period, is_banking_day)
     }
 }
 
@@ -74,7 +73,7 @@ pub spec fn all_serve(
   can_send: readonly fn(Date) -> Bool?,
 ) -> Bool {
   every day in from..=found.send_on.day_number() {
-    office_answer(day, can_send) == false
+    is_closed(day, can_send)
       or gives_notice(day, found.debit.day_number(), found.period, is_banking_day)
   }
 }
@@ -87,9 +86,9 @@ pub spec fn may_come_next(
   is_banking_day: readonly fn(Date) -> Bool?,
   can_send: readonly fn(Date) -> Bool?,
 ) -> Bool {
-  office_answer(next, can_send) != false
+  not is_closed(next, can_send)
     and not falls_short(next, found.debit.day_number(), found.period, is_banking_day)
-    and every skipped in next + 1..day { office_answer(skipped, can_send) != true }
+    and every skipped in next + 1..day { not is_open(skipped, can_send) }
 }
 
 // Whether going back ends at `aim_on`, whatever the unknown days are. It ends once it has the
@@ -105,7 +104,7 @@ pub spec fn is_aim(
 ) -> Bool {
   send_on = found.send_on.day_number()
   start <= aim_on <= send_on
-    and office_answer(aim_on, can_send) == true
+    and is_open(aim_on, can_send)
     and knows_between(aim_on - 1, send_on, can_send)
     and all_serve(aim_on, found, is_banking_day, can_send)
     and spare_days == days_to_spare(aim_on, send_on, can_send)
@@ -125,7 +124,7 @@ pub spec fn office_hides_aim(
   start: Int,
   can_send: readonly fn(Date) -> Bool?,
 ) -> Bool {
-  office_answer(day, can_send) is none
+  not is_known(day, can_send)
     and is_met(day, found, wanted, is_banking_day, start, can_send)
     and any next in start..=day {
       may_come_next(next, day + 1, found, is_banking_day, can_send)
@@ -149,7 +148,7 @@ pub spec fn payer_hides_aim(
     and any met in start..day {
       is_met(met, found, wanted, is_banking_day, start, can_send)
         and all_serve(met + 1, found, is_banking_day, can_send)
-        and office_answer(met, can_send) == true
+        and is_open(met, can_send)
         and not is_in_force(found.period, met)
         and not gives_notice(met, debit, found.period, is_banking_day)
         and not falls_short(met, debit, found.period, is_banking_day)
@@ -193,9 +192,9 @@ fn may_go_on(
   debit = found.debit.day_number()
   var notice = banking_days.tally(from, debit, is_banking_day).possible
   for day in reverse start..from + 1 {
-    invariant notice == most_between(day - 1, debit, is_banking_day)
+    invariant notice == most_open_between(day - 1, debit, is_banking_day)
     invariant every later in day..from + 1 {
-      office_answer(later, can_send) != true
+      not is_open(later, can_send)
         and not may_come_next(later, from + 1, found, is_banking_day, can_send)
     }
 
@@ -222,7 +221,7 @@ fn find_aim(
   can_send: readonly fn(Date) -> Bool?,
 ) -> Aim {
   proved require wanted >= 0, start <= found.send_on.day_number()
-  proved require office_answer(found.send_on.day_number(), can_send) == true
+  proved require is_open(found.send_on.day_number(), can_send)
   proved require found.banking_days_owed == days_owed(found.period, found.send_on.day_number())
   proved require gives_notice(
     found.send_on.day_number(),
@@ -258,21 +257,20 @@ fn find_aim(
   for day in reverse start..send_on {
     invariant goes_back_to(aim.day, send_on, wanted, day, can_send)
     invariant knows_between(day - 1, send_on, can_send)
-    invariant every shut in day..aim.day { office_answer(shut, can_send) == false }
+    invariant every shut in day..aim.day { is_closed(shut, can_send) }
     invariant aim.spare_days == days_to_spare(aim.day, send_on, can_send)
     invariant aim.spare_days == days_to_spare(day, send_on, can_send)
     invariant if unagreed is some(met) {
       day <= met
         and is_met(met, found, wanted, is_banking_day, start, can_send)
-        and office_answer(met, can_send) == true
+        and is_open(met, can_send)
         and not is_in_force(found.period, met)
         and not falls_short(met, debit, found.period, is_banking_day)
     }
 
     invariant all_serve((unagreed else day - 1) + 1, found, is_banking_day, can_send)
     invariant every later in day..=send_on {
-      office_answer(later, can_send) == false
-        or not falls_short(later, debit, found.period, is_banking_day)
+      is_closed(later, can_send) or not falls_short(later, debit, found.period, is_banking_day)
     }
 
     if aim.spare_days >= wanted { break }
@@ -289,9 +287,10 @@ fn find_aim(
     if is_sending is none { fail UnknownOfficeDay { day } }
     prove not falls_short(day, debit, found.period, is_banking_day) by {
       unknown_days_can_only_add(day, debit, is_banking_day)
-      prove between(day, debit, is_banking_day) >= between(send_on, debit, is_banking_day)
+      prove open_between(day, debit, is_banking_day) >= open_between(send_on, debit, is_banking_day)
       if unagreed is some(met) {
-        prove most_between(day, debit, is_banking_day) >= most_between(met, debit, is_banking_day)
+        prove most_open_between(day, debit, is_banking_day)
+          >= most_open_between(met, debit, is_banking_day)
       }
     }
 
@@ -306,7 +305,7 @@ fn find_aim(
     prove every earlier in aim.day..=day {
       gives_notice(earlier, debit, found.period, is_banking_day)
     } by {
-      prove between(earlier, debit, is_banking_day) >= between(day, debit, is_banking_day)
+      prove open_between(earlier, debit, is_banking_day) >= open_between(day, debit, is_banking_day)
     }
   }
 
@@ -361,14 +360,14 @@ pub fn aimed_collection(
   claim if succeeds {
     debit = result.collection.debit.day_number()
     every day in result.aim_on.day_number()..=result.collection.send_on.day_number() {
-      office_answer(day, can_send) == false or gives_notice(day, debit, period, is_banking_day)
+      is_closed(day, can_send) or gives_notice(day, debit, period, is_banking_day)
     }
   }
 
   // A payer who's told on the aim day only gets less than the standard if that's agreed by then.
   claim if succeeds {
     notice =
-      between(result.aim_on.day_number(), result.collection.debit.day_number(), is_banking_day)
+      open_between(result.aim_on.day_number(), result.collection.debit.day_number(), is_banking_day)
     notice >= period.banking_days
       and (notice >= standard_banking_days
         or (period.agreement is some(agreement) and agreement.date <= result.aim_on))

@@ -1,53 +1,15 @@
-// Counts and finds banking days. A day here is an integer, counted from 1970-01-01, so that the
-// rules can be stated exactly. A search gives none if it runs out of dates, at the year 0 or 9999.
-// A function fails only for an unknown day that it needs, and names the first that it met.
+// Counts and finds the payer's banking days. A search gives none if it runs out of dates, at the
+// year 0 or 9999. A function fails only for an unknown day that it needs, and names the first that
+// it met.
 
 import time { Date, DayNumber }
-
-pub const first_day = -719_528  // 0000-01-01
-pub const last_day = 2_932_896  // 9999-12-31
-
-// The searches and their claims both stop at these, so they mustn't leave any date out.
-claim every date: Date { first_day <= date.day_number() <= last_day }
+import ./lookups {
+  first_day, is_closed, is_known, is_open, knows_between, last_day, most_open_between, open_between,
+}
 
 pub data UnknownDay { day: DayNumber }
 
-pub spec fn is_banking(day: Int, is_banking_day: readonly fn(Date) -> Bool?) -> Bool {
-  is_banking_day(time.date_of_epoch_day(day)) == true
-}
-
-pub spec fn is_closed(day: Int, is_banking_day: readonly fn(Date) -> Bool?) -> Bool {
-  is_banking_day(time.date_of_epoch_day(day)) == false
-}
-
-pub spec fn is_known(day: Int, is_banking_day: readonly fn(Date) -> Bool?) -> Bool {
-  is_banking_day(time.date_of_epoch_day(day)) is not none
-}
-
-// Whether every day between two days is known, not counting either end.
-pub spec fn knows_between(
-  after: Int,
-  before: Int,
-  is_banking_day: readonly fn(Date) -> Bool?,
-) -> Bool {
-  every day in after + 1..before { is_known(day, is_banking_day) }
-}
-
-// The number of known banking days between two days, not counting either end.
-pub spec fn between(after: Int, before: Int, is_banking_day: readonly fn(Date) -> Bool?) -> Int {
-  range_list(after + 1, before).count(day => is_banking(day, is_banking_day))
-}
-
-// The number that there would be if every unknown day were a banking day.
-pub spec fn most_between(
-  after: Int,
-  before: Int,
-  is_banking_day: readonly fn(Date) -> Bool?,
-) -> Int {
-  range_list(after + 1, before).count(day => not is_closed(day, is_banking_day))
-}
-
-pub fn look_up(day: DayNumber, is_banking_day: readonly fn(Date) -> Bool?) -> Bool {
+fn look_up(day: DayNumber, is_banking_day: readonly fn(Date) -> Bool?) -> Bool {
   is_banking_day(Date.from_day_number(day)) else fail UnknownDay { day }
 }
 
@@ -56,7 +18,7 @@ pub fn on_or_after(day: DayNumber, is_banking_day: readonly fn(Date) -> Bool?) -
   claim if succeeds {
     if result is some(found) {
       day <= found
-        and is_banking(found, is_banking_day)
+        and is_open(found, is_banking_day)
         and every skipped in day..found { is_closed(skipped, is_banking_day) }
     } else {
       every later in day..=last_day { is_closed(later, is_banking_day) }
@@ -86,12 +48,14 @@ pub fn latest_with_notice(
     if result is some(found) {
       found < debit
         and knows_between(found, debit, is_banking_day)
-        and between(found, debit, is_banking_day) == required
-        and (found + 1 == debit or is_banking(found + 1, is_banking_day))
-        and every later in found + 1..debit { between(later, debit, is_banking_day) < required }
+        and open_between(found, debit, is_banking_day) == required
+        and (found + 1 == debit or is_open(found + 1, is_banking_day))
+        and every later in found + 1..debit {
+          open_between(later, debit, is_banking_day) < required
+        }
     } else {
       knows_between(first_day, debit, is_banking_day)
-        and every day in first_day..debit { between(day, debit, is_banking_day) < required }
+        and every day in first_day..debit { open_between(day, debit, is_banking_day) < required }
     }
   }
 
@@ -99,13 +63,13 @@ pub fn latest_with_notice(
     first_day < unknown < debit
       and not is_known(unknown, is_banking_day)
       and knows_between(unknown, debit, is_banking_day)
-      and every later in unknown..debit { between(later, debit, is_banking_day) < required }
+      and every later in unknown..debit { open_between(later, debit, is_banking_day) < required }
   }
 
   var counted = 0
   for candidate in reverse first_day..debit {
-    invariant counted == between(candidate - 1, debit, is_banking_day) and counted <= required
-    invariant counted < required or candidate == debit or is_banking(candidate, is_banking_day)
+    invariant counted == open_between(candidate - 1, debit, is_banking_day) and counted <= required
+    invariant counted < required or candidate == debit or is_open(candidate, is_banking_day)
 
     if counted == required { return candidate }
 
@@ -124,7 +88,7 @@ pub fn count_through(
   is_banking_day: readonly fn(Date) -> Bool?,
 ) -> Size {
   claim succeeds == knows_between(after, last + 1, is_banking_day)
-  claim if succeeds { result == between(after, last + 1, is_banking_day) }
+  claim if succeeds { result == open_between(after, last + 1, is_banking_day) }
   claim if succeeds { result <= max(0, last - after) }
   claim if fails UnknownDay { day: unknown } {
     after < unknown <= last
@@ -149,7 +113,7 @@ pub fn tally(
   before: DayNumber,
   is_banking_day: readonly fn(Date) -> Bool?,
 ) -> Tally {
-  claim result.possible == most_between(after, before, is_banking_day)
+  claim result.possible == most_open_between(after, before, is_banking_day)
   claim result.possible <= max(0, before - after - 1)
   claim if result.unknown is some(day) {
     after < day < before and not is_known(day, is_banking_day)
@@ -160,7 +124,7 @@ pub fn tally(
   var possible = 0
   var unknown: DayNumber? = none
   for day in after + 1..before {
-    invariant possible == most_between(after, day, is_banking_day)
+    invariant possible == most_open_between(after, day, is_banking_day)
     invariant if unknown is some(met) { after < met < day and not is_known(met, is_banking_day) }
     invariant knows_between(unknown else after, day, is_banking_day)
 
@@ -180,7 +144,7 @@ pub fn shortfall(
   required: Size,
   is_banking_day: readonly fn(Date) -> Bool?,
 ) -> Size {
-  spec known = between(after, before, is_banking_day)
+  spec known = open_between(after, before, is_banking_day)
 
   claim succeeds == (known >= required or knows_between(after, before, is_banking_day))
   claim if succeeds { result == max(0, required - known) and result <= required }
@@ -193,7 +157,7 @@ pub fn shortfall(
   var lacking = required
   var unknown: DayNumber? = none
   for day in reverse after + 1..before {
-    invariant lacking == required - between(day - 1, before, is_banking_day)
+    invariant lacking == required - open_between(day - 1, before, is_banking_day)
     invariant if unknown is some(met) {
       day <= met < before
         and not is_known(met, is_banking_day)

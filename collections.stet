@@ -49,6 +49,7 @@ NoCollection is Shown {
   }
 }
 
+// This is for an importer's own claims, which can't use the words in lookups.stet as ours do.
 pub spec fn office_answer(day: Int, can_send: readonly fn(Date) -> Bool?) -> Bool? {
   can_send(time.date_of_epoch_day(day))
 }
@@ -60,7 +61,7 @@ pub spec fn falls_short(
   period: Period,
   is_banking_day: readonly fn(Date) -> Bool?,
 ) -> Bool {
-  most_between(day, debit, is_banking_day) < days_owed(period, day)
+  most_open_between(day, debit, is_banking_day) < days_owed(period, day)
 }
 
 // Whether each day from `from` on is known not to serve `debit`, whatever the unknown days are.
@@ -72,7 +73,7 @@ pub spec fn none_serves(
   can_send: readonly fn(Date) -> Bool?,
 ) -> Bool {
   every day in from..debit {
-    office_answer(day, can_send) == false or falls_short(day, debit, period, is_banking_day)
+    is_closed(day, can_send) or falls_short(day, debit, period, is_banking_day)
   }
 }
 
@@ -104,7 +105,7 @@ pub spec fn is_best(
   due <= debit
     and not is_closed(debit, is_banking_day)
     and start <= send_on < debit
-    and office_answer(send_on, can_send) != false
+    and not is_closed(send_on, can_send)
     and not falls_short(send_on, debit, period, is_banking_day)
     and none_is_served(due, debit, period, is_banking_day, start, can_send)
     and none_serves(send_on + 1, debit, period, is_banking_day, can_send)
@@ -120,7 +121,7 @@ pub spec fn is_delay(
   any usual in due..=debit {
     moves_to(due, usual, is_banking_day)
       and knows_between(usual, debit + 1, is_banking_day)
-      and delay == between(usual, debit + 1, is_banking_day)
+      and delay == open_between(usual, debit + 1, is_banking_day)
       and (delay == 0) == (debit == usual)
   }
 }
@@ -142,7 +143,7 @@ pub spec fn rests_on(
     } else {
       send_on < day
         and knows_between(day, due, is_banking_day)
-        and (most_between(send_on, debit, is_banking_day) == days_owed(period, send_on)
+        and (most_open_between(send_on, debit, is_banking_day) == days_owed(period, send_on)
           or (knows_between(day, debit, is_banking_day)
             and not gives_notice(send_on, debit, period, is_banking_day)))
     }
@@ -170,7 +171,7 @@ pub spec fn is_collection_reason(
 
     // It would be the send day, if the office could send on it.
     :unknown_office_day(named, day) => named == due
-      and office_answer(day.day_number(), can_send) is none
+      and not is_known(day.day_number(), can_send)
       and any debit in due_day..=last_day {
         is_best(debit, day.day_number(), due_day, period, is_banking_day, start_day, can_send)
       }
@@ -189,8 +190,8 @@ pub spec fn is_collection(
   (debit, send_on) = (answer.debit.day_number(), answer.send_on.day_number())
   answer.due == due
     and answer.period == period
-    and office_answer(send_on, can_send) == true
-    and is_banking(debit, is_banking_day)
+    and is_open(send_on, can_send)
+    and is_open(debit, is_banking_day)
     and gives_notice(send_on, debit, period, is_banking_day)
     and is_best(
       debit,
@@ -213,17 +214,17 @@ type Doubt = payer(DayNumber) | office(DayNumber)
 data Chance { day: DayNumber, is_known: Bool }
 
 // Returns the first day from `from` on that might be open, in either calendar.
-fn first_chance(from: DayNumber, is_open: readonly fn(Date) -> Bool?) -> Chance? {
+fn first_chance(from: DayNumber, lookup: readonly fn(Date) -> Bool?) -> Chance? {
   claim if result is some(found) {
     from <= found.day
-      and not is_closed(found.day, is_open)
-      and found.is_known == is_known(found.day, is_open)
+      and not is_closed(found.day, lookup)
+      and found.is_known == is_known(found.day, lookup)
   }
 
-  claim every day in from..(result?.day else last_day + 1) { is_closed(day, is_open) }
+  claim every day in from..(result?.day else last_day + 1) { is_closed(day, lookup) }
 
   for day in from..=last_day {
-    answer = is_open(Date.from_day_number(day))
+    answer = lookup(Date.from_day_number(day))
     if answer != false { return Chance { day, is_known: answer is not none } }
   }
 
@@ -242,8 +243,8 @@ spec fn has_right_doubt(
 ) -> Bool {
   is_enough = gives_notice(found.day, debit, period, is_banking_day)
   match found.doubt {
-    none => is_enough and office_answer(found.day, can_send) == true
-    some(:office(day)) => day == found.day and office_answer(day, can_send) is none
+    none => is_enough and is_open(found.day, can_send)
+    some(:office(day)) => day == found.day and not is_known(day, can_send)
     some(:payer(day)) => not is_enough
       and found.day < day < debit
       and not is_known(day, is_banking_day)
@@ -261,7 +262,7 @@ fn latest_serving(
 ) -> Sending? {
   claim if result is some(found) {
     start <= found.day < debit
-      and office_answer(found.day, can_send) != false
+      and not is_closed(found.day, can_send)
       and not falls_short(found.day, debit, period, is_banking_day)
       and none_serves(found.day + 1, debit, period, is_banking_day, can_send)
       and has_right_doubt(found, debit, period, is_banking_day, can_send)
@@ -273,12 +274,12 @@ fn latest_serving(
   var certain = 0, possible = 0
   var unknown: DayNumber? = none
   for day in reverse start..debit {
-    invariant 0 <= certain <= min(most_owed, between(day - 1, debit, is_banking_day))
-    invariant certain <= possible <= most_between(day - 1, debit, is_banking_day)
+    invariant 0 <= certain <= min(most_owed, open_between(day - 1, debit, is_banking_day))
+    invariant certain <= possible <= most_open_between(day - 1, debit, is_banking_day)
     invariant day <= start
       or certain == most_owed
-      or (certain == between(day - 1, debit, is_banking_day)
-        and possible == most_between(day - 1, debit, is_banking_day)
+      or (certain == open_between(day - 1, debit, is_banking_day)
+        and possible == most_open_between(day - 1, debit, is_banking_day)
         and knows_between(unknown else day - 1, debit, is_banking_day))
     invariant if unknown is some(met) {
       day <= met < debit and not is_known(met, is_banking_day)
@@ -299,10 +300,10 @@ fn latest_serving(
 
     // The payer's day only matters if an earlier notice could need it.
     if day > start and certain < most_owed {
-      is_open = is_banking_day(Date.from_day_number(day))
-      if is_open == true { certain += 1 }
-      if is_open != false { possible += 1 }
-      if is_open is none and unknown is none { unknown = day }
+      answer = is_banking_day(Date.from_day_number(day))
+      if answer == true { certain += 1 }
+      if answer != false { possible += 1 }
+      if answer is none and unknown is none { unknown = day }
     }
   }
 
@@ -327,11 +328,11 @@ fn earliest_served(
 
   claim if result is some(found) {
     match found.doubt {
-      none => office_answer(found.send_on, can_send) == true
-        and is_banking(found.debit, is_banking_day)
+      none => is_open(found.send_on, can_send)
+        and is_open(found.debit, is_banking_day)
         and gives_notice(found.send_on, found.debit, period, is_banking_day)
         and is_delay(found.delay, due, found.debit, is_banking_day)
-      some(:office(day)) => day == found.send_on and office_answer(day, can_send) is none
+      some(:office(day)) => day == found.send_on and not is_known(day, can_send)
       some(:payer(day)) => rests_on(day, found.debit, found.send_on, due, period, is_banking_day)
     }
   }
@@ -350,10 +351,10 @@ fn earliest_served(
   so_far = banking_days.tally(first, usual.day, is_banking_day)
   var notice = so_far.possible + Int(first < usual.day), delay = 0
   for debit in usual.day + 1..last_day + 1 {
-    invariant notice == most_between(first, debit, is_banking_day)
+    invariant notice == most_open_between(first, debit, is_banking_day)
     invariant match doubt {
       none => knows_between(due - 1, debit, is_banking_day)
-        and delay == between(usual.day, debit, is_banking_day)
+        and delay == open_between(usual.day, debit, is_banking_day)
       some(:office(_)) => false
       some(:payer(day)) => due <= day < debit
         and not is_known(day, is_banking_day)
@@ -363,9 +364,9 @@ fn earliest_served(
     invariant none_is_served(due, debit, period, is_banking_day, start, can_send)
     invariant has_no_surplus(debit, period, is_banking_day, start, can_send)
 
-    is_open = is_banking_day(Date.from_day_number(debit))
-    if is_open == false { continue }
-    if is_open is none and doubt is none { doubt = :payer(debit) }
+    answer = is_banking_day(Date.from_day_number(debit))
+    if answer == false { continue }
+    if answer is none and doubt is none { doubt = :payer(debit) }
     delay += 1
     if debit <= first { continue }
     if notice >= period.banking_days {
@@ -373,7 +374,7 @@ fn earliest_served(
         // A debit that's put off has no notice to spare, so it rests on each day of it. An unknown
         // one before the usual debit day is named ahead of one after it.
         if usual.is_known and so_far.unknown is some(day) and day > send.day {
-          prove most_between(send.day, debit, is_banking_day) <= days_owed(period, send.day)
+          prove most_open_between(send.day, debit, is_banking_day) <= days_owed(period, send.day)
           prove day < due
           prove rests_on(day, debit, send.day, due, period, is_banking_day)
           doubt = :payer(day)
@@ -403,8 +404,8 @@ spec fn has_no_surplus(
   can_send: readonly fn(Date) -> Bool?,
 ) -> Bool {
   every day in start..debit {
-    office_answer(day, can_send) == false
-      or most_between(day, debit, is_banking_day) <= days_owed(period, day)
+    is_closed(day, can_send)
+      or most_open_between(day, debit, is_banking_day) <= days_owed(period, day)
   }
 }
 
@@ -418,9 +419,9 @@ proof fn usual_day_gives_the_delay(
 ) {
   claim if moves_to(due, usual, payer)
       and usual <= debit
-      and is_banking(debit, payer)
+      and is_open(debit, payer)
       and knows_between(usual, debit, payer)
-      and delay == (if debit == usual { 0 } else { between(usual, debit, payer) + 1 }) {
+      and delay == (if debit == usual { 0 } else { open_between(usual, debit, payer) + 1 }) {
     is_delay(delay, due, debit, payer)
   }
 }

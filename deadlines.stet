@@ -42,7 +42,7 @@ NoDeadline is Shown {
 // Whether `debit` is the first banking day on or after `due`.
 pub spec fn moves_to(due: Int, debit: Int, is_banking_day: readonly fn(Date) -> Bool?) -> Bool {
   due <= debit
-    and is_banking(debit, is_banking_day)
+    and is_open(debit, is_banking_day)
     and every skipped in due..debit { is_closed(skipped, is_banking_day) }
 }
 
@@ -53,7 +53,7 @@ pub spec fn is_in_time(
   period: Period,
   is_banking_day: readonly fn(Date) -> Bool?,
 ) -> Bool {
-  day < debit and between(day, debit, is_banking_day) >= period.banking_days
+  day < debit and open_between(day, debit, is_banking_day) >= period.banking_days
 }
 
 // Whether some date is in time for this due date, with the period in force, and with no unknown
@@ -157,12 +157,12 @@ pub fn deadline(due: Date, period: Period, is_banking_day: readonly fn(Date) -> 
   claim if succeeds { is_deadline(result, due, period, is_banking_day) }
 
   claim if succeeds {
-    between(result.send_by.day_number(), result.debit.day_number(), is_banking_day)
+    open_between(result.send_by.day_number(), result.debit.day_number(), is_banking_day)
       == period.banking_days
   }
 
   // The day after the deadline is the first of the period, or the debit if the period is zero.
-  claim if succeeds { is_banking(result.send_by.day_number() + 1, is_banking_day) }
+  claim if succeeds { is_open(result.send_by.day_number() + 1, is_banking_day) }
 
   // A payer always hears before the money is taken.
   claim if succeeds { result.send_by < result.debit and result.due <= result.debit }

@@ -24,7 +24,7 @@ part lemmas/counting, lemmas/collection_outcomes, lemmas/aim_outcomes
 
 import time { Date, DayNumber }
 import unicode
-import ./banking_days {
-  UnknownDay, between, first_day, is_banking, is_closed, is_known, knows_between, last_day,
-  most_between,
+import ./banking_days { UnknownDay }
+import ./lookups {
+  first_day, is_closed, is_known, is_open, knows_between, last_day, most_open_between, open_between,
 }

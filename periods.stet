@@ -92,7 +92,7 @@ pub spec fn gives_notice(
   period: Period,
   is_banking_day: readonly fn(Date) -> Bool?,
 ) -> Bool {
-  day < debit and between(day, debit, is_banking_day) >= days_owed(period, day)
+  day < debit and open_between(day, debit, is_banking_day) >= days_owed(period, day)
 }
 
 // The code's own version of `days_owed`. A later day is never owed more.

@@ -93,9 +93,9 @@ pub spec fn is_checked(
     and answer.is_late() == not gives_notice(send_on, debit, period, is_banking_day)
     and answer.banking_days_late
       == if is_in_force(period, send_on) {
-        between(send_by, send_on + 1, is_banking_day)
+        open_between(send_by, send_on + 1, is_banking_day)
       } else {
-        max(0, standard_banking_days - between(send_on, debit, is_banking_day))
+        max(0, standard_banking_days - open_between(send_on, debit, is_banking_day))
       }
 }
 
@@ -120,7 +120,8 @@ pub fn check_plan(
 
   // Before then, a plan is late by just as many banking days as the payer would lose.
   claim if succeeds and result.is_late() and plan.send_on < result.deadline.debit {
-    notice = between(plan.send_on.day_number(), result.deadline.debit.day_number(), is_banking_day)
+    notice =
+      open_between(plan.send_on.day_number(), result.deadline.debit.day_number(), is_banking_day)
     notice + result.banking_days_late == result.banking_days_owed
   }
 

@@ -13,17 +13,17 @@ spec fn settles(outcome: readonly fn(Date) -> Bool?, lookup: readonly fn(Date) -
   fills_in(outcome, lookup) and every day: Date { outcome(day) is not none }
 }
 
-// One outcome of `lookup`, in which `day` is open or not as given, and each other unknown day is
-// open if it's from `from` to `to`.
+// One outcome of `lookup`, in which `day` is open or not as `opens` says, and each other unknown
+// day is open if it's from `from` to `to`.
 spec fn turns_out(
   lookup: readonly fn(Date) -> Bool?,
   day: Date,
-  is_open: Bool,
+  opens: Bool,
   from: Int,
   to: Int,
   date: Date,
 ) -> Bool? {
-  some(if date == day { is_open } else { lookup(date) else (from <= date.day_number() <= to) })
+  some(if date == day { opens } else { lookup(date) else (from <= date.day_number() <= to) })
 }
 
 // The outcome of `lookup` in which every unknown day is open.

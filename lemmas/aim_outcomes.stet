@@ -22,13 +22,13 @@ proof fn the_aim_is_still_right(
   (send_on, debit) = (found.send_on.day_number(), found.debit.day_number())
   known_days_count_the_same(aim_on - 1, send_on, office, office_outcome)
   prove every day in start..aim_on {
-    most_between(day, debit, payer_outcome) <= most_between(day, debit, payer)
+    most_open_between(day, debit, payer_outcome) <= most_open_between(day, debit, payer)
   } by {
     closed_days_stay_closed(day, debit, payer, payer_outcome)
   }
 
   prove every day in aim_on..=send_on {
-    between(day, debit, payer_outcome) >= between(day, debit, payer)
+    open_between(day, debit, payer_outcome) >= open_between(day, debit, payer)
   } by {
     known_days_still_count(day, debit, payer, payer_outcome)
   }
@@ -38,15 +38,11 @@ proof fn the_aim_is_still_right(
 spec fn last_office_day(from: Int, end: Int, office: readonly fn(Date) -> Bool?) -> Int {
   decreases end - from
   claim if from < end { from <= result < end }
-  claim result == from or office_answer(result, office) == true
-  claim every later in result + 1..end { office_answer(later, office) != true }
+  claim result == from or is_open(result, office)
+  claim every later in result + 1..end { not is_open(later, office) }
 
   if end - 1 <= from { return from }
-  if office_answer(end - 1, office) == true {
-    end - 1
-  } else {
-    last_office_day(from, end - 1, office)
-  }
+  if is_open(end - 1, office) { end - 1 } else { last_office_day(from, end - 1, office) }
 }
 
 // No right aim day is earlier than another, so there's only one.
@@ -112,7 +108,8 @@ proof fn the_way_back_gets_to(
   if aim_on > day {
     send_on = found.send_on.day_number()
     known_days_count_the_same(day, send_on, office, office_outcome)
-    prove between(aim_on - 1, send_on, office_outcome) <= between(day, send_on, office_outcome)
+    prove open_between(aim_on - 1, send_on, office_outcome)
+      <= open_between(day, send_on, office_outcome)
     last = last_office_day(next, aim_on, office_outcome)
     prove may_come_next(last, aim_on, found, payer_outcome, office_outcome)
   }
@@ -137,7 +134,7 @@ proof fn a_day_that_tips_changes_the_aim(
   require settles(open, payer), settles(office_outcome, office), wanted >= 0
   require collection(due, period, payer, start, office) == found
   require is_met(met, found, wanted, payer, from, office), all_serve(met + 1, found, payer, office)
-  require office_answer(met, office) == true
+  require is_open(met, office)
   require gives_notice(met, debit, period, open), not gives_notice(met, debit, period, closed)
 
   claim aims_differ(due, period, start, wanted, open, office_outcome, closed, office_outcome)
@@ -145,7 +142,7 @@ proof fn a_day_that_tips_changes_the_aim(
   no_collection_is_a_guess(due, period, start, payer, office, open, office_outcome)
   known_days_hide_no_aim(due, period, start, wanted, open, office_outcome)
   prove every later in met..debit {
-    most_between(later, debit, open) >= between(later, debit, payer)
+    most_open_between(later, debit, open) >= open_between(later, debit, payer)
   } by {
     known_days_still_count(later, debit, payer, open)
     unknown_days_can_only_add(later, debit, open)
@@ -227,7 +224,7 @@ proof fn a_payer_day_that_hides_the_aim_could_change_it(
   prove every met in start_day..at {
     if is_met(met, found, wanted, payer, start_day, office)
         and all_serve(met + 1, found, payer, office)
-        and office_answer(met, office) == true
+        and is_open(met, office)
         and not gives_notice(met, debit, period, payer)
         and not falls_short(met, debit, period, payer) {
       any from in first_day..=at {
@@ -278,7 +275,8 @@ proof fn an_office_day_that_hides_the_aim_could_change_it(
   }
 
   prove every later in start_day..debit {
-    most_between(later, debit, date => all_open(payer, date)) >= most_between(later, debit, payer)
+    most_open_between(later, debit, date => all_open(payer, date))
+      >= most_open_between(later, debit, payer)
   } by {
     all_open_gives_the_most(later, debit, payer, date => all_open(payer, date))
     unknown_days_can_only_add(later, debit, date => all_open(payer, date))

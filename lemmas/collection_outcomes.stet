@@ -18,7 +18,7 @@ proof fn still_none_serves(
   claim none_serves(from, debit, period, payer_outcome, office_outcome)
 
   prove every day in from..debit {
-    most_between(day, debit, payer_outcome) <= most_between(day, debit, payer)
+    most_open_between(day, debit, payer_outcome) <= most_open_between(day, debit, payer)
   } by {
     closed_days_stay_closed(day, debit, payer, payer_outcome)
   }
@@ -58,7 +58,7 @@ proof fn the_best_is_still_best(
 ) {
   require fills_in(payer_outcome, payer), fills_in(office_outcome, office)
   require is_best(debit, send_on, due, period, payer, start, office)
-  require is_banking(debit, payer_outcome), office_answer(send_on, office_outcome) == true
+  require is_open(debit, payer_outcome), is_open(send_on, office_outcome)
   require gives_notice(send_on, debit, period, payer_outcome)
   claim is_best(debit, send_on, due, period, payer_outcome, start, office_outcome)
 
@@ -81,7 +81,7 @@ proof fn the_delay_is_the_same(
     if moves_to(due, usual, payer) and knows_between(usual, debit + 1, payer) {
       moves_to(due, usual, outcome)
         and knows_between(usual, debit + 1, outcome)
-        and between(usual, debit + 1, outcome) == between(usual, debit + 1, payer)
+        and open_between(usual, debit + 1, outcome) == open_between(usual, debit + 1, payer)
     }
   } by {
     known_days_count_the_same(usual, debit + 1, payer, outcome)
@@ -125,7 +125,7 @@ proof fn the_best_is_found(
 
   require settles(payer_outcome, payer), settles(office_outcome, office), debit <= last_day
   require is_best(debit, send_on, due_day, period, payer, from, office)
-  require is_banking(debit, payer_outcome), office_answer(send_on, office_outcome) == true
+  require is_open(debit, payer_outcome), is_open(send_on, office_outcome)
   require gives_notice(send_on, debit, period, payer_outcome)
 
   claim collection(due, period, payer_outcome, start, office_outcome) returns found
@@ -148,14 +148,14 @@ proof fn the_delay_counts_from_the_due_date(
   lookup: readonly fn(Date) -> Bool?,
 ) {
   require is_delay(delay, due, debit, lookup)
-  claim delay == between(due - 1, debit + 1, lookup) - 1
+  claim delay == open_between(due - 1, debit + 1, lookup) - 1
 
   prove every usual in due..=debit {
     if moves_to(due, usual, lookup) {
-      between(due - 1, debit + 1, lookup) == between(usual, debit + 1, lookup) + 1
+      open_between(due - 1, debit + 1, lookup) == open_between(usual, debit + 1, lookup) + 1
     }
   } by {
-    prove between(due - 1, usual, lookup) == 0
+    prove open_between(due - 1, usual, lookup) == 0
   }
 }
 

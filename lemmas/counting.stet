@@ -4,18 +4,18 @@
 part of notice_period
 
 proof fn unknown_days_can_only_add(after: Int, before: Int, lookup: readonly fn(Date) -> Bool?) {
-  claim between(after, before, lookup) <= most_between(after, before, lookup)
+  claim open_between(after, before, lookup) <= most_open_between(after, before, lookup)
 }
 
 proof fn known_days_leave_no_doubt(after: Int, before: Int, lookup: readonly fn(Date) -> Bool?) {
   claim if knows_between(after, before, lookup) {
-    between(after, before, lookup) == most_between(after, before, lookup)
+    open_between(after, before, lookup) == most_open_between(after, before, lookup)
   }
 
   if knows_between(after, before, lookup) {
     count_same(
       range_list(after + 1, before),
-      day => is_banking(day, lookup),
+      day => is_open(day, lookup),
       day => not is_closed(day, lookup),
     )
   }
@@ -28,10 +28,10 @@ proof fn an_open_day_adds_one(
   before: Int,
   lookup: readonly fn(Date) -> Bool?,
 ) {
-  require early < day <= late < before, is_banking(day, lookup)
-  claim between(early, before, lookup) > between(late, before, lookup)
+  require early < day <= late < before, is_open(day, lookup)
+  claim open_between(early, before, lookup) > open_between(late, before, lookup)
 
-  prove between(day - 1, before, lookup) == between(day, before, lookup) + 1
+  prove open_between(day - 1, before, lookup) == open_between(day, before, lookup) + 1
 }
 
 proof fn known_days_count_the_same(
@@ -41,13 +41,13 @@ proof fn known_days_count_the_same(
   outcome: readonly fn(Date) -> Bool?,
 ) {
   require fills_in(outcome, lookup), knows_between(after, before, lookup)
-  claim between(after, before, outcome) == between(after, before, lookup)
+  claim open_between(after, before, outcome) == open_between(after, before, lookup)
   claim knows_between(after, before, outcome)
 
   count_same(
     range_list(after + 1, before),
-    day => is_banking(day, outcome),
-    day => is_banking(day, lookup),
+    day => is_open(day, outcome),
+    day => is_open(day, lookup),
   )
 }
 
@@ -58,7 +58,7 @@ proof fn known_days_still_count(
   outcome: readonly fn(Date) -> Bool?,
 ) {
   require fills_in(outcome, lookup)
-  claim between(after, before, outcome) >= between(after, before, lookup)
+  claim open_between(after, before, outcome) >= open_between(after, before, lookup)
 }
 
 proof fn closed_days_stay_closed(
@@ -68,7 +68,7 @@ proof fn closed_days_stay_closed(
   outcome: readonly fn(Date) -> Bool?,
 ) {
   require fills_in(outcome, lookup)
-  claim most_between(after, before, outcome) <= most_between(after, before, lookup)
+  claim most_open_between(after, before, outcome) <= most_open_between(after, before, lookup)
 }
 
 proof fn all_open_gives_the_most(
@@ -78,11 +78,11 @@ proof fn all_open_gives_the_most(
   outcome: readonly fn(Date) -> Bool?,
 ) {
   require every date: Date { outcome(date) == all_open(lookup, date) }
-  claim between(after, before, outcome) == most_between(after, before, lookup)
+  claim open_between(after, before, outcome) == most_open_between(after, before, lookup)
 
   count_same(
     range_list(after + 1, before),
-    day => is_banking(day, outcome),
+    day => is_open(day, outcome),
     day => not is_closed(day, lookup),
   )
 }
@@ -96,20 +96,20 @@ proof fn closing_a_day_takes_one(
 ) {
   require differ_on(day, open, closed)
   require first_day - 1 <= after < day.day_number() < before <= last_day + 1
-  claim between(after, before, closed) == between(after, before, open) - 1
+  claim open_between(after, before, closed) == open_between(after, before, open) - 1
 
   count_differs_at(
     range_list(after + 1, before),
     day.day_number() - after - 1,
-    each => is_banking(each, open),
-    each => is_banking(each, closed),
+    each => is_open(each, open),
+    each => is_open(each, closed),
   )
 }
 
 // The banking days between two days, if the unknown ones are open from `from` on.
 spec fn count_from(from: Int, after: Int, before: Int, lookup: readonly fn(Date) -> Bool?) -> Int {
   range_list(after + 1, before)
-    .count(day => is_banking(day, lookup) or (day >= from and not is_known(day, lookup)))
+    .count(day => is_open(day, lookup) or (day >= from and not is_known(day, lookup)))
 }
 
 // Opening the unknown days one by one, from the latest back, gives each count on the way.
@@ -121,7 +121,9 @@ proof fn some_outcome_gives_just(
   lookup: readonly fn(Date) -> Bool?,
 ) {
   require after < from < before
-  require count_from(from + 1, after, before, lookup) < owed <= most_between(after, before, lookup)
+  require count_from(from + 1, after, before, lookup)
+    < owed
+    <= most_open_between(after, before, lookup)
   claim any tipping in after + 1..=from { count_from(tipping, after, before, lookup) == owed }
   decreases from - after
 
@@ -129,13 +131,13 @@ proof fn some_outcome_gives_just(
   count_differs_at(
     days,
     from - after - 1,
-    day => is_banking(day, lookup) or (day >= from and not is_known(day, lookup)),
-    day => is_banking(day, lookup) or (day >= from + 1 and not is_known(day, lookup)),
+    day => is_open(day, lookup) or (day >= from and not is_known(day, lookup)),
+    day => is_open(day, lookup) or (day >= from + 1 and not is_known(day, lookup)),
   )
   if from == after + 1 {
     count_same(
       days,
-      day => is_banking(day, lookup) or (day >= from and not is_known(day, lookup)),
+      day => is_open(day, lookup) or (day >= from and not is_known(day, lookup)),
       day => not is_closed(day, lookup),
     )
   } else if count_from(from, after, before, lookup) < owed {
@@ -153,8 +155,9 @@ spec fn tips(
   before: Int,
   lookup: readonly fn(Date) -> Bool?,
 ) -> Bool {
-  between(after, before, date => turns_out(lookup, day, true, from, last_day, date)) == owed
-    and between(after, before, date => turns_out(lookup, day, false, from, last_day, date)) < owed
+  open_between(after, before, date => turns_out(lookup, day, true, from, last_day, date)) == owed
+    and open_between(after, before, date => turns_out(lookup, day, false, from, last_day, date))
+      < owed
 }
 
 proof fn an_unknown_day_can_tip(
@@ -167,14 +170,14 @@ proof fn an_unknown_day_can_tip(
   spec at = day.day_number()
 
   require lookup(day) is none, first_day <= after < at < before <= last_day
-  require most_between(after, before, lookup) == owed
+  require most_open_between(after, before, lookup) == owed
     or (knows_between(at, before, lookup)
-      and between(after, before, lookup) < owed <= most_between(after, before, lookup))
+      and open_between(after, before, lookup) < owed <= most_open_between(after, before, lookup))
 
   claim any from in first_day..=at { tips(day, from, owed, after, before, lookup) }
 
   days = range_list(after + 1, before)
-  if most_between(after, before, lookup) == owed {
+  if most_open_between(after, before, lookup) == owed {
     prove count_from(first_day, after, before, lookup) == owed
   } else {
     some_outcome_gives_just(owed, at, after, before, lookup)
@@ -187,8 +190,8 @@ proof fn an_unknown_day_can_tip(
   } by {
     count_same(
       days,
-      each => is_banking(each, date => turns_out(lookup, day, true, from, last_day, date)),
-      each => is_banking(each, lookup) or (each >= from and not is_known(each, lookup)),
+      each => is_open(each, date => turns_out(lookup, day, true, from, last_day, date)),
+      each => is_open(each, lookup) or (each >= from and not is_known(each, lookup)),
     )
     closing_a_day_takes_one(
       day,
