@@ -415,14 +415,15 @@ proof fn usual_day_gives_the_delay(
   due: Int,
   usual: Int,
   debit: Int,
-  payer: readonly fn(Date) -> Bool?,
+  is_banking_day: readonly fn(Date) -> Bool?,
 ) {
-  claim if moves_to(due, usual, payer)
+  claim if moves_to(due, usual, is_banking_day)
       and usual <= debit
-      and is_open(debit, payer)
-      and knows_between(usual, debit, payer)
-      and delay == (if debit == usual { 0 } else { open_between(usual, debit, payer) + 1 }) {
-    is_delay(delay, due, debit, payer)
+      and is_open(debit, is_banking_day)
+      and knows_between(usual, debit, is_banking_day)
+      and delay
+        == (if debit == usual { 0 } else { open_between(usual, debit, is_banking_day) + 1 }) {
+    is_delay(delay, due, debit, is_banking_day)
   }
 }
 

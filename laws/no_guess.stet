@@ -1,5 +1,8 @@
 // The laws behind README.md's promise that no answer rests on a guess. Each compares a call whose
 // lookups have unknown days with the same call on any outcome of those days.
+//
+// An importer's proofs may call these, so their parameters can't be renamed or moved. `payer` is
+// the lookup that's called `is_banking_day` everywhere else, and `office` is `can_send`.
 
 part of notice_period
 
@@ -105,14 +108,14 @@ pub proof fn no_collection_is_a_guess(
       send_on,
       due.day_number(),
       period,
-      start.day_number(),
       payer,
+      start.day_number(),
       office,
       payer_outcome,
       office_outcome,
     )
     the_delay_is_the_same(answer.delay, due.day_number(), debit, payer, payer_outcome)
-    the_right_collection_is_found(answer, due, period, start, payer_outcome, office_outcome)
+    the_right_collection_is_found(answer, due, period, payer_outcome, start, office_outcome)
   }
 }
 
@@ -161,8 +164,8 @@ pub proof fn no_debit_is_refused_on_a_guess(
       due_day,
       last_day + 1,
       period,
-      from,
       payer,
+      from,
       office,
       payer_outcome,
       office_outcome,
@@ -191,15 +194,15 @@ pub proof fn no_aim_day_is_a_guess(
     (found, from) = (answer.collection, start.day_number())
     (day, got) = (answer.aim_on.day_number(), answer.spare_days)
     the_aim_is_still_right(
-      day, got, found, wanted, from, payer, office, payer_outcome, office_outcome,
+      day, got, found, wanted, payer, from, office, payer_outcome, office_outcome,
     )
     if aimed_collection(due, period, payer_outcome, start, office_outcome, wanted) returns other {
       (other_day, other_got) = (other.aim_on.day_number(), other.spare_days)
       no_aim_is_earlier(
-        day, got, other_day, other_got, found, wanted, from, payer_outcome, office_outcome,
+        day, got, other_day, other_got, found, wanted, payer_outcome, from, office_outcome,
       )
       no_aim_is_earlier(
-        other_day, other_got, day, got, found, wanted, from, payer_outcome, office_outcome,
+        other_day, other_got, day, got, found, wanted, payer_outcome, from, office_outcome,
       )
     }
   }

@@ -1,5 +1,8 @@
 // The laws behind README.md's promise that a call fails for an unknown day only if that day
 // matters. The terms that they use are at the end.
+//
+// An importer's proofs may call these, so their parameters can't be renamed or moved. `payer` is
+// the lookup that's called `is_banking_day` everywhere else, and `office` is `can_send`.
 
 part of notice_period
 
@@ -56,13 +59,13 @@ pub proof fn a_collection_fails_only_for_a_day_that_could_change_it(
 ) {
   claim if collection(due, period, payer, start, office) fails :unknown_payer_day(_, day) {
     payer(day) is none and any from in first_day..=day.day_number() {
-      payer_day_changes_collection(day, from, due, period, start, payer, office)
+      payer_day_changes_collection(day, from, due, period, payer, start, office)
     }
   }
 
   claim if collection(due, period, payer, start, office) fails :unknown_office_day(_, day) {
     office(day) is none
-      and office_day_changes_collection(day, last_day, due, period, start, payer, office)
+      and office_day_changes_collection(day, last_day, due, period, payer, start, office)
   }
 
   (due_day, start_day) = (due.day_number(), start.day_number())
@@ -72,13 +75,13 @@ pub proof fn a_collection_fails_only_for_a_day_that_could_change_it(
         if is_best(debit, send_on, due_day, period, payer, start_day, office)
             and rests_on(day.day_number(), debit, send_on, due_day, period, payer) {
           any from in first_day..=day.day_number() {
-            payer_day_changes_collection(day, from, due, period, start, payer, office)
+            payer_day_changes_collection(day, from, due, period, payer, start, office)
           }
         }
       }
     } by {
       a_day_that_the_best_rests_on_could_change_it(
-        day, debit, send_on, due, period, start, payer, office,
+        day, debit, send_on, due, period, payer, start, office,
       )
     }
   }
@@ -86,10 +89,10 @@ pub proof fn a_collection_fails_only_for_a_day_that_could_change_it(
   if collection(due, period, payer, start, office) fails :unknown_office_day(_, day) {
     prove every debit in due_day..=last_day {
       if is_best(debit, day.day_number(), due_day, period, payer, start_day, office) {
-        office_day_changes_collection(day, last_day, due, period, start, payer, office)
+        office_day_changes_collection(day, last_day, due, period, payer, start, office)
       }
     } by {
-      the_best_send_day_could_change_it(day, last_day, debit, due, period, start, payer, office)
+      the_best_send_day_could_change_it(day, last_day, debit, due, period, payer, start, office)
     }
   }
 }
@@ -108,7 +111,7 @@ pub proof fn an_aim_day_fails_only_for_a_day_that_could_change_it(
     due, period, payer, start, office, wanted,
   ) fails NoCollection.unknown_payer_day(_, day) {
     payer(day) is none and any from in first_day..=day.day_number() {
-      payer_day_changes_aim(day, from, due, period, start, wanted, payer, office)
+      payer_day_changes_aim(day, from, due, period, payer, start, office, wanted)
     }
   }
 
@@ -116,7 +119,7 @@ pub proof fn an_aim_day_fails_only_for_a_day_that_could_change_it(
     due, period, payer, start, office, wanted,
   ) fails NoCollection.unknown_office_day(_, day) {
     office(day) is none and any to in first_day..=last_day {
-      office_day_changes_aim(day, to, due, period, start, wanted, payer, office)
+      office_day_changes_aim(day, to, due, period, payer, start, office, wanted)
     }
   }
 
@@ -126,21 +129,21 @@ pub proof fn an_aim_day_fails_only_for_a_day_that_could_change_it(
   ) fails NoCollection.unknown_payer_day(_, day) {
     if collection(due, period, payer, start, office) returns found {
       a_payer_day_that_hides_the_aim_could_change_it(
-        day, found, due, period, start, wanted, payer, office,
+        day, found, due, period, payer, start, office, wanted,
       )
     } else {
       prove every from in first_day..=day.day_number() {
-        if payer_day_changes_collection(day, from, due, period, start, payer, office) {
-          payer_day_changes_aim(day, from, due, period, start, wanted, payer, office)
+        if payer_day_changes_collection(day, from, due, period, payer, start, office) {
+          payer_day_changes_aim(day, from, due, period, payer, start, office, wanted)
         }
       } by {
         known_days_hide_no_aim(
           due,
           period,
-          start,
-          wanted,
           date => turns_out(payer, day, true, from, last_day, date),
+          start,
           date => all_open(office, date),
+          wanted,
         )
       }
     }
@@ -151,11 +154,11 @@ pub proof fn an_aim_day_fails_only_for_a_day_that_could_change_it(
   ) fails NoCollection.unknown_office_day(_, day) {
     if collection(due, period, payer, start, office) returns found {
       an_office_day_that_hides_the_aim_could_change_it(
-        day, found, due, period, start, wanted, payer, office,
+        day, found, due, period, payer, start, office, wanted,
       )
     } else {
       an_office_day_that_changes_the_collection_changes_the_aim(
-        day, last_day, due, period, start, wanted, payer, office,
+        day, last_day, due, period, payer, start, office, wanted,
       )
     }
   }
@@ -170,13 +173,13 @@ spec fn needs(answer: Deadline, day: Date) -> Bool {
 spec fn collections_differ(
   due: Date,
   period: Period,
+  is_banking_day: readonly fn(Date) -> Bool?,
   start: Date,
-  payer: readonly fn(Date) -> Bool?,
-  office: readonly fn(Date) -> Bool?,
+  can_send: readonly fn(Date) -> Bool?,
   other_payer: readonly fn(Date) -> Bool?,
   other_office: readonly fn(Date) -> Bool?,
 ) -> Bool {
-  collection(due, period, payer, start, office) returns one
+  collection(due, period, is_banking_day, start, can_send) returns one
     and not (collection(due, period, other_payer, start, other_office) returns other
       and other == one)
 }
@@ -188,18 +191,18 @@ spec fn payer_day_changes_collection(
   from: Int,
   due: Date,
   period: Period,
+  is_banking_day: readonly fn(Date) -> Bool?,
   start: Date,
-  payer: readonly fn(Date) -> Bool?,
-  office: readonly fn(Date) -> Bool?,
+  can_send: readonly fn(Date) -> Bool?,
 ) -> Bool {
   collections_differ(
     due,
     period,
+    date => turns_out(is_banking_day, day, true, from, last_day, date),
     start,
-    date => turns_out(payer, day, true, from, last_day, date),
-    date => all_open(office, date),
-    date => turns_out(payer, day, false, from, last_day, date),
-    date => all_open(office, date),
+    date => all_open(can_send, date),
+    date => turns_out(is_banking_day, day, false, from, last_day, date),
+    date => all_open(can_send, date),
   )
 }
 
@@ -210,18 +213,18 @@ spec fn office_day_changes_collection(
   to: Int,
   due: Date,
   period: Period,
+  is_banking_day: readonly fn(Date) -> Bool?,
   start: Date,
-  payer: readonly fn(Date) -> Bool?,
-  office: readonly fn(Date) -> Bool?,
+  can_send: readonly fn(Date) -> Bool?,
 ) -> Bool {
   collections_differ(
     due,
     period,
+    date => all_open(is_banking_day, date),
     start,
-    date => all_open(payer, date),
-    date => turns_out(office, day, true, first_day, to, date),
-    date => all_open(payer, date),
-    date => turns_out(office, day, false, first_day, to, date),
+    date => turns_out(can_send, day, true, first_day, to, date),
+    date => all_open(is_banking_day, date),
+    date => turns_out(can_send, day, false, first_day, to, date),
   )
 }
 
@@ -229,14 +232,14 @@ spec fn office_day_changes_collection(
 spec fn aims_differ(
   due: Date,
   period: Period,
+  is_banking_day: readonly fn(Date) -> Bool?,
   start: Date,
+  can_send: readonly fn(Date) -> Bool?,
   wanted: Int,
-  payer: readonly fn(Date) -> Bool?,
-  office: readonly fn(Date) -> Bool?,
   other_payer: readonly fn(Date) -> Bool?,
   other_office: readonly fn(Date) -> Bool?,
 ) -> Bool {
-  aimed_collection(due, period, payer, start, office, wanted) returns one
+  aimed_collection(due, period, is_banking_day, start, can_send, wanted) returns one
     and not (aimed_collection(due, period, other_payer, start, other_office, wanted) returns other
       and other == one)
 }
@@ -248,20 +251,20 @@ spec fn payer_day_changes_aim(
   from: Int,
   due: Date,
   period: Period,
+  is_banking_day: readonly fn(Date) -> Bool?,
   start: Date,
+  can_send: readonly fn(Date) -> Bool?,
   wanted: Int,
-  payer: readonly fn(Date) -> Bool?,
-  office: readonly fn(Date) -> Bool?,
 ) -> Bool {
   aims_differ(
     due,
     period,
+    date => turns_out(is_banking_day, day, true, from, last_day, date),
     start,
+    date => all_open(can_send, date),
     wanted,
-    date => turns_out(payer, day, true, from, last_day, date),
-    date => all_open(office, date),
-    date => turns_out(payer, day, false, from, last_day, date),
-    date => all_open(office, date),
+    date => turns_out(is_banking_day, day, false, from, last_day, date),
+    date => all_open(can_send, date),
   )
 }
 
@@ -272,19 +275,19 @@ spec fn office_day_changes_aim(
   to: Int,
   due: Date,
   period: Period,
+  is_banking_day: readonly fn(Date) -> Bool?,
   start: Date,
+  can_send: readonly fn(Date) -> Bool?,
   wanted: Int,
-  payer: readonly fn(Date) -> Bool?,
-  office: readonly fn(Date) -> Bool?,
 ) -> Bool {
   aims_differ(
     due,
     period,
+    date => all_open(is_banking_day, date),
     start,
+    date => turns_out(can_send, day, true, first_day, to, date),
     wanted,
-    date => all_open(payer, date),
-    date => turns_out(office, day, true, first_day, to, date),
-    date => all_open(payer, date),
-    date => turns_out(office, day, false, first_day, to, date),
+    date => all_open(is_banking_day, date),
+    date => turns_out(can_send, day, false, first_day, to, date),
   )
 }
