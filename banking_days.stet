@@ -31,11 +31,9 @@ pub fn on_or_after(day: DayNumber, is_banking_day: readonly fn(Date) -> Bool?) -
       and every skipped in day..unknown { is_closed(skipped, is_banking_day) }
   }
 
-  for candidate in day..=last_day {
-    if look_up(candidate, is_banking_day) { return candidate }
-  }
-
-  none
+  next = try lookups.first_chance(day, is_banking_day)
+  if not next.is_known { fail UnknownDay { day: next.day } }
+  next.day
 }
 
 // Returns the latest day before `debit` that has `required` banking days between it and `debit`.

@@ -206,227 +206,6 @@ pub spec fn is_collection(
     and is_delay(answer.delay, due.day_number(), debit, is_banking_day)
 }
 
-// The searches below take each unknown day to be open. An open day can only help, so no outcome
-// gives an earlier debit, or a later send day for it. What they find is the answer in every
-// outcome, unless it rests on an unknown day, and then they say which.
-type Doubt = payer(DayNumber) | office(DayNumber)
-
-data Chance { day: DayNumber, is_known: Bool }
-
-// Returns the first day from `from` on that might be open, in either calendar.
-fn first_chance(from: DayNumber, lookup: readonly fn(Date) -> Bool?) -> Chance? {
-  claim if result is some(found) {
-    from <= found.day
-      and not is_closed(found.day, lookup)
-      and found.is_known == is_known(found.day, lookup)
-  }
-
-  claim every day in from..(result?.day else last_day + 1) { is_closed(day, lookup) }
-
-  for day in from..=last_day {
-    answer = lookup(Date.from_day_number(day))
-    if answer != false { return Chance { day, is_known: answer is not none } }
-  }
-
-  none
-}
-
-data Sending { day: DayNumber, doubt: Doubt? }
-
-// Whether `found` is known to serve the debit, or else names a day that decides that.
-spec fn has_right_doubt(
-  found: Sending,
-  debit: Int,
-  period: Period,
-  is_banking_day: readonly fn(Date) -> Bool?,
-  can_send: readonly fn(Date) -> Bool?,
-) -> Bool {
-  is_enough = gives_notice(found.day, debit, period, is_banking_day)
-  match found.doubt {
-    none => is_enough and is_open(found.day, can_send)
-    some(:office(day)) => day == found.day and not is_known(day, can_send)
-    some(:payer(day)) => not is_enough
-      and found.day < day < debit
-      and not is_known(day, is_banking_day)
-      and knows_between(day, debit, is_banking_day)
-  }
-}
-
-// Returns the latest day that might serve `debit`.
-fn latest_serving(
-  debit: DayNumber,
-  period: Period,
-  is_banking_day: readonly fn(Date) -> Bool?,
-  start: DayNumber,
-  can_send: readonly fn(Date) -> Bool?,
-) -> Sending? {
-  claim if result is some(found) {
-    start <= found.day < debit
-      and not is_closed(found.day, can_send)
-      and not falls_short(found.day, debit, period, is_banking_day)
-      and none_serves(found.day + 1, debit, period, is_banking_day, can_send)
-      and has_right_doubt(found, debit, period, is_banking_day, can_send)
-  } else {
-    none_serves(start, debit, period, is_banking_day, can_send)
-  }
-
-  most_owed = period.owed_on(start)
-  var certain = 0, possible = 0
-  var unknown: DayNumber? = none
-  for day in reverse start..debit {
-    invariant 0 <= certain <= min(most_owed, open_between(day - 1, debit, is_banking_day))
-    invariant certain <= possible <= most_open_between(day - 1, debit, is_banking_day)
-    invariant day <= start
-      or certain == most_owed
-      or (certain == open_between(day - 1, debit, is_banking_day)
-        and possible == most_open_between(day - 1, debit, is_banking_day)
-        and knows_between(unknown else day - 1, debit, is_banking_day))
-    invariant if unknown is some(met) {
-      day <= met < debit and not is_known(met, is_banking_day)
-    } else {
-      certain == possible
-    }
-
-    invariant none_serves(day, debit, period, is_banking_day, can_send)
-
-    owed = period.owed_on(day)
-    if possible >= owed {
-      is_sending = can_send(Date.from_day_number(day))
-      if is_sending != false {
-        if certain < owed and unknown is some(met) { return Sending { day, doubt: :payer(met) } }
-        return Sending { day, doubt: if is_sending is none { :office(day) } else { none } }
-      }
-    }
-
-    // The payer's day only matters if an earlier notice could need it.
-    if day > start and certain < most_owed {
-      answer = is_banking_day(Date.from_day_number(day))
-      if answer == true { certain += 1 }
-      if answer != false { possible += 1 }
-      if answer is none and unknown is none { unknown = day }
-    }
-  }
-
-  none
-}
-
-data Served { debit: DayNumber, send_on: DayNumber, delay: Size, doubt: Doubt? }
-
-// Returns the earliest debit that might be served, on or after `due`.
-fn earliest_served(
-  due: DayNumber,
-  period: Period,
-  is_banking_day: readonly fn(Date) -> Bool?,
-  start: DayNumber,
-  can_send: readonly fn(Date) -> Bool?,
-) -> Served? {
-  claim if result is some(found) {
-    is_best(found.debit, found.send_on, due, period, is_banking_day, start, can_send)
-  } else {
-    none_is_served(due, last_day + 1, period, is_banking_day, start, can_send)
-  }
-
-  claim if result is some(found) {
-    match found.doubt {
-      none => is_open(found.send_on, can_send)
-        and is_open(found.debit, is_banking_day)
-        and gives_notice(found.send_on, found.debit, period, is_banking_day)
-        and is_delay(found.delay, due, found.debit, is_banking_day)
-      some(:office(day)) => day == found.send_on and not is_known(day, can_send)
-      some(:payer(day)) => rests_on(day, found.debit, found.send_on, due, period, is_banking_day)
-    }
-  }
-
-  usual = try first_chance(due, is_banking_day)
-  var doubt: Doubt? = if usual.is_known { none } else { :payer(usual.day) }
-  if latest_serving(usual.day, period, is_banking_day, start, can_send) is some(send) {
-    // The delay is counted from `usual`.
-    proof usual_day_gives_the_delay(0, due, usual.day, usual.day, is_banking_day)
-    return Served { debit: usual.day, send_on: send.day, delay: 0, doubt: doubt else send.doubt }
-  }
-
-  // Searching back from every later debit could take hours. So this counts the notice that the
-  // office's first chance would give, and only searches once that could be enough.
-  first = (try first_chance(start, can_send)).day
-  so_far = banking_days.tally(first, usual.day, is_banking_day)
-  var notice = so_far.possible + Int(first < usual.day), delay = 0
-  for debit in usual.day + 1..last_day + 1 {
-    invariant notice == most_open_between(first, debit, is_banking_day)
-    invariant match doubt {
-      none => knows_between(due - 1, debit, is_banking_day)
-        and delay == open_between(usual.day, debit, is_banking_day)
-      some(:office(_)) => false
-      some(:payer(day)) => due <= day < debit
-        and not is_known(day, is_banking_day)
-        and knows_between(due - 1, day, is_banking_day)
-    }
-
-    invariant none_is_served(due, debit, period, is_banking_day, start, can_send)
-    invariant has_no_surplus(debit, period, is_banking_day, start, can_send)
-
-    answer = is_banking_day(Date.from_day_number(debit))
-    if answer == false { continue }
-    if answer is none and doubt is none { doubt = :payer(debit) }
-    delay += 1
-    if debit <= first { continue }
-    if notice >= period.banking_days {
-      if latest_serving(debit, period, is_banking_day, first, can_send) is some(send) {
-        // A debit that's put off has no notice to spare, so it rests on each day of it. An unknown
-        // one before the usual debit day is named ahead of one after it.
-        if usual.is_known and so_far.unknown is some(day) and day > send.day {
-          prove most_open_between(send.day, debit, is_banking_day) <= days_owed(period, send.day)
-          prove day < due
-          prove rests_on(day, debit, send.day, due, period, is_banking_day)
-          doubt = :payer(day)
-        }
-
-        // The delay is counted from `usual`.
-        proof usual_day_gives_the_delay(delay, due, usual.day, debit, is_banking_day)
-        return Served { debit, send_on: send.day, delay, doubt: doubt else send.doubt }
-      }
-
-      // `first` would have served by now, unless a lookup has changed its answers.
-      if notice >= period.owed_on(first) { break }
-    }
-
-    notice += 1
-  }
-
-  none
-}
-
-// Whether no day on which the office might send could give more notice of `debit` than is owed.
-spec fn has_no_surplus(
-  debit: Int,
-  period: Period,
-  is_banking_day: readonly fn(Date) -> Bool?,
-  start: Int,
-  can_send: readonly fn(Date) -> Bool?,
-) -> Bool {
-  every day in start..debit {
-    is_closed(day, can_send)
-      or most_open_between(day, debit, is_banking_day) <= days_owed(period, day)
-  }
-}
-
-// A hint for the search, which names the day that `is_delay` has to find.
-proof fn usual_day_gives_the_delay(
-  delay: Int,
-  due: Int,
-  usual: Int,
-  debit: Int,
-  is_banking_day: readonly fn(Date) -> Bool?,
-) {
-  claim if moves_to(due, usual, is_banking_day)
-      and usual <= debit
-      and is_open(debit, is_banking_day)
-      and knows_between(usual, debit, is_banking_day)
-      and delay
-        == (if debit == usual { 0 } else { open_between(usual, debit, is_banking_day) + 1 }) {
-    is_delay(delay, due, debit, is_banking_day)
-  }
-}
-
 // Returns the collection for one due date.
 pub fn collection(
   due: Date,
@@ -459,18 +238,13 @@ pub fn collection(
 
   served = earliest_served(due.day_number(), period, is_banking_day, start.day_number(), can_send)
     else fail :no_debit_served(due)
-  if served.doubt is some(doubt) {
-    match doubt {
-      :payer(day) => fail :unknown_payer_day(due, Date.from_day_number(day))
-      :office(day) => fail :unknown_office_day(due, Date.from_day_number(day))
-    }
-  }
+  if served.doubt(due) is some(problem) { fail problem }
 
   Collection {
     due,
     debit: Date.from_day_number(served.debit),
-    send_on: Date.from_day_number(served.send_on),
-    banking_days_owed: period.owed_on(served.send_on),
+    send_on: Date.from_day_number(served.send.day),
+    banking_days_owed: period.owed_on(served.send.day),
     delay: served.delay,
     period,
   }

@@ -2,7 +2,7 @@
 // if it's a banking day, and to the office's if the office can send on it. A day here is an
 // integer, counted from 1970-01-01, so that the rules can be stated exactly.
 
-import time { Date }
+import time { Date, DayNumber }
 
 pub const first_day = -719_528  // 0000-01-01
 pub const last_day = 2_932_896  // 9999-12-31
@@ -35,4 +35,25 @@ pub spec fn open_between(after: Int, before: Int, lookup: readonly fn(Date) -> B
 // The number that there would be if every unknown day were open.
 pub spec fn most_open_between(after: Int, before: Int, lookup: readonly fn(Date) -> Bool?) -> Int {
   range_list(after + 1, before).count(day => not is_closed(day, lookup))
+}
+
+// A day that might be open. If the lookup knows it, it is.
+pub data Chance { day: DayNumber, is_known: Bool }
+
+// Returns the first day from `from` on that might be open.
+pub fn first_chance(from: DayNumber, lookup: readonly fn(Date) -> Bool?) -> Chance? {
+  claim if result is some(found) {
+    from <= found.day
+      and not is_closed(found.day, lookup)
+      and found.is_known == is_known(found.day, lookup)
+  }
+
+  claim every day in from..(result?.day else last_day + 1) { is_closed(day, lookup) }
+
+  for day in from..=last_day {
+    answer = lookup(Date.from_day_number(day))
+    if answer != false { return Chance { day, is_known: answer is not none } }
+  }
+
+  none
 }

@@ -16,7 +16,7 @@ must be proved
 must not panic
 must terminate
 
-part periods, agreement_names, deadlines, plans, collections, aims
+part periods, agreement_names, deadlines, plans, collections, collection_search, aims
 
 // The laws are the promises that compare two calls, and the lemmas only help to prove things.
 part laws/no_guess, laws/no_needless_failure, laws/outcomes
@@ -26,5 +26,6 @@ import time { Date, DayNumber }
 import unicode
 import ./banking_days { UnknownDay }
 import ./lookups {
-  first_day, is_closed, is_known, is_open, knows_between, last_day, most_open_between, open_between,
+  Chance, first_day, is_closed, is_known, is_open, knows_between, last_day, most_open_between,
+  open_between,
 }
