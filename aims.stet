@@ -29,23 +29,6 @@ pub spec fn days_to_spare(day: Int, send_on: Int, can_send: readonly fn(Date) ->
   open_between(day - 1, send_on, can_send)
 }
 
-// Whether the office is known to get to `day`, by going back from `send_on` by `wanted` days on
-// which it can send, or by all that there are from `start` on.
-pub spec fn goes_back_to(
-  day: Int,
-  send_on: Int,
-  wanted: Int,
-  start: Int,
-  can_send: readonly fn(Date) -> Bool?,
-) -> Bool {
-  got = days_to_spare(day, send_on, can_send)
-  start <= day <= send_on
-    and is_open(day, can_send)
-    and knows_between(day - 1, send_on, can_send)
-    and got <= wanted
-    and (got == wanted or every earlier in start..day { is_closed(earlier, can_send) })
-}
-
 // Whether going back meets `day`, if the payer's unknown days are open: the office's days after it
 // are all known, none falls short, and they don't yet make up the `wanted` spare days.
 pub spec fn is_met(
@@ -91,8 +74,9 @@ pub spec fn may_come_next(
     and every skipped in next + 1..day { not is_open(skipped, can_send) }
 }
 
-// Whether going back ends at `aim_on`, whatever the unknown days are. It ends once it has the
-// `wanted` spare days, or when the office has no earlier day, or its next doesn't serve the debit.
+// The rule for an aim day: whether going back ends at `aim_on`, whatever the unknown days are. It
+// ends once it has the `wanted` spare days, or when the office has no earlier day, or its next
+// doesn't serve the debit.
 pub spec fn is_aim(
   aim_on: Int,
   spare_days: Int,
@@ -112,6 +96,26 @@ pub spec fn is_aim(
     and (spare_days == wanted or every next in start..aim_on {
       not may_come_next(next, aim_on, found, is_banking_day, can_send)
     })
+}
+
+// Whether the office is known to get to `day`, by going back from `send_on` by `wanted` days on
+// which it can send, or by all that there are from `start` on.
+//
+// This isn't a second rule. It's what `is_aim` comes to when no agreement is still to come, since
+// every earlier day then serves. `the_rule_goes_all_the_way_back` proves that it follows.
+pub spec fn goes_back_to(
+  day: Int,
+  send_on: Int,
+  wanted: Int,
+  start: Int,
+  can_send: readonly fn(Date) -> Bool?,
+) -> Bool {
+  got = days_to_spare(day, send_on, can_send)
+  start <= day <= send_on
+    and is_open(day, can_send)
+    and knows_between(day - 1, send_on, can_send)
+    and got <= wanted
+    and (got == wanted or every earlier in start..day { is_closed(earlier, can_send) })
 }
 
 // Whether `day` is the first on the way back that the office's lookup doesn't know, and the way
@@ -171,145 +175,6 @@ pub spec fn is_aim_reason(
     :unknown_office_day(named, day) => named == found.due
       and office_hides_aim(day.day_number(), found, wanted, is_banking_day, start, can_send)
   }
-}
-
-data UnknownOfficeDay { day: DayNumber }
-data Aim { day: DayNumber, spare_days: Size }
-
-// Whether the office's last day, up to and including `from`, might serve the debit.
-fn may_go_on(
-  from: DayNumber,
-  found: Collection,
-  is_banking_day: readonly fn(Date) -> Bool?,
-  start: DayNumber,
-  can_send: readonly fn(Date) -> Bool?,
-) -> Bool {
-  proved require from < found.debit.day_number()
-  claim result == any next in start..=from {
-    may_come_next(next, from + 1, found, is_banking_day, can_send)
-  }
-
-  debit = found.debit.day_number()
-  var notice = banking_days.tally(from, debit, is_banking_day).possible
-  for day in reverse start..from + 1 {
-    invariant notice == most_open_between(day - 1, debit, is_banking_day)
-    invariant every later in day..from + 1 {
-      not is_open(later, can_send)
-        and not may_come_next(later, from + 1, found, is_banking_day, can_send)
-    }
-
-    is_sending = can_send(Date.from_day_number(day))
-    if is_sending != false and notice >= found.period.owed_on(day) {
-      prove may_come_next(day, from + 1, found, is_banking_day, can_send)
-      return true
-    }
-
-    if is_sending == true { break }
-    if is_banking_day(Date.from_day_number(day)) != false { notice += 1 }
-  }
-
-  false
-}
-
-// Goes back from the send day by up to `wanted` of the office's days, for as long as they serve the
-// debit.
-fn find_aim(
-  found: Collection,
-  wanted: Int,
-  is_banking_day: readonly fn(Date) -> Bool?,
-  start: DayNumber,
-  can_send: readonly fn(Date) -> Bool?,
-) -> Aim {
-  proved require wanted >= 0, start <= found.send_on.day_number()
-  proved require is_open(found.send_on.day_number(), can_send)
-  proved require found.banking_days_owed == days_owed(found.period, found.send_on.day_number())
-  proved require gives_notice(
-    found.send_on.day_number(),
-    found.debit.day_number(),
-    found.period,
-    is_banking_day,
-  )
-
-  claim if succeeds {
-    is_aim(result.day, result.spare_days, found, wanted, is_banking_day, start, can_send)
-  }
-
-  claim if succeeds {
-    result.spare_days <= found.send_on.day_number() - result.day
-      and (result.spare_days == 0) == (result.day == found.send_on.day_number())
-  }
-
-  claim if succeeds and is_in_force(found.period, start) {
-    goes_back_to(result.day, found.send_on.day_number(), wanted, start, can_send)
-  }
-
-  claim if fails UnknownOfficeDay { day } {
-    office_hides_aim(day, found, wanted, is_banking_day, start, can_send)
-  }
-
-  claim if fails UnknownDay { day } {
-    payer_hides_aim(day, found, wanted, is_banking_day, start, can_send)
-  }
-
-  (send_on, debit) = (found.send_on.day_number(), found.debit.day_number())
-  var aim = Aim { day: send_on, spare_days: 0 }
-  var unagreed: DayNumber? = none  // The first day met that's before the agreement, and owed more.
-  for day in reverse start..send_on {
-    invariant goes_back_to(aim.day, send_on, wanted, day, can_send)
-    invariant knows_between(day - 1, send_on, can_send)
-    invariant every shut in day..aim.day { is_closed(shut, can_send) }
-    invariant aim.spare_days == days_to_spare(aim.day, send_on, can_send)
-    invariant aim.spare_days == days_to_spare(day, send_on, can_send)
-    invariant if unagreed is some(met) {
-      day <= met
-        and is_met(met, found, wanted, is_banking_day, start, can_send)
-        and is_open(met, can_send)
-        and not is_in_force(found.period, met)
-        and not falls_short(met, debit, found.period, is_banking_day)
-    }
-
-    invariant all_serve((unagreed else day - 1) + 1, found, is_banking_day, can_send)
-    invariant every later in day..=send_on {
-      is_closed(later, can_send) or not falls_short(later, debit, found.period, is_banking_day)
-    }
-
-    if aim.spare_days >= wanted { break }
-    is_sending = can_send(Date.from_day_number(day))
-    if is_sending == false { continue }
-
-    // An earlier day gives no less notice, so only the agreement's date can block the way.
-    if unagreed is none and found.period.owed_on(day) > found.banking_days_owed {
-      if not may_go_on(day, found, is_banking_day, start, can_send) { break }
-      prove is_sending is none or not falls_short(day, debit, found.period, is_banking_day)
-      unagreed = day
-    }
-
-    if is_sending is none { fail UnknownOfficeDay { day } }
-    prove not falls_short(day, debit, found.period, is_banking_day) by {
-      unknown_days_can_only_add(day, debit, is_banking_day)
-      prove open_between(day, debit, is_banking_day) >= open_between(send_on, debit, is_banking_day)
-      if unagreed is some(met) {
-        prove most_open_between(day, debit, is_banking_day)
-          >= most_open_between(met, debit, is_banking_day)
-      }
-    }
-
-    aim = Aim { day, spare_days: aim.spare_days + 1 }
-  }
-
-  // That day might serve, so this either finds nothing lacking, or fails for a day that decides it.
-  if unagreed is some(day) {
-    _ = banking_days.shortfall(day, debit, found.period.owed_on(day), is_banking_day)
-    proof known_days_leave_no_doubt(day, debit, is_banking_day)
-    prove gives_notice(day, debit, found.period, is_banking_day)
-    prove every earlier in aim.day..=day {
-      gives_notice(earlier, debit, found.period, is_banking_day)
-    } by {
-      prove open_between(earlier, debit, is_banking_day) >= open_between(day, debit, is_banking_day)
-    }
-  }
-
-  aim
 }
 
 // Returns the collection for one due date, and a day to aim for that leaves up to `spare_days`.
@@ -381,15 +246,12 @@ pub fn aimed_collection(
 
   if spare_days < 0 { fail NegativeSpareDays { days: spare_days } }
   found = collection(due, period, is_banking_day, start, can_send)
-  aim = {
-    find_aim(found, spare_days, is_banking_day, start.day_number(), can_send)
-  } catch problem {
-    match problem {
-      UnknownDay { day } => fail NoCollection.unknown_payer_day(due, Date.from_day_number(day))
-      UnknownOfficeDay { day } =>
-        fail NoCollection.unknown_office_day(due, Date.from_day_number(day))
-    }
-  }
+  aim = find_aim(found, spare_days, is_banking_day, start.day_number(), can_send)
+
+  // This gives the last claim from the rule.
+  proof the_rule_goes_all_the_way_back(
+    aim.day, aim.spare_days, found, spare_days, is_banking_day, start_day, can_send,
+  )
 
   AimedCollection {
     collection: found,

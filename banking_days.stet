@@ -102,8 +102,8 @@ pub fn count_through(
   counted
 }
 
-// How many days might be banking days, and the latest of them that's unknown.
-pub data Tally { possible: Size, unknown: DayNumber? }
+// How many days are known to be banking days, how many might be, and the latest that's unknown.
+pub data Tally { certain: Size, possible: Size, unknown: DayNumber? }
 
 // Tallies the days between two days, not counting either end.
 pub fn tally(
@@ -111,6 +111,7 @@ pub fn tally(
   before: DayNumber,
   is_banking_day: readonly fn(Date) -> Bool?,
 ) -> Tally {
+  claim result.certain == open_between(after, before, is_banking_day)
   claim result.possible == most_open_between(after, before, is_banking_day)
   claim result.possible <= max(0, before - after - 1)
   claim if result.unknown is some(day) {
@@ -119,19 +120,21 @@ pub fn tally(
 
   claim knows_between(result.unknown else after, before, is_banking_day)
 
-  var possible = 0
+  var certain = 0, possible = 0
   var unknown: DayNumber? = none
   for day in after + 1..before {
+    invariant certain == open_between(after, day, is_banking_day)
     invariant possible == most_open_between(after, day, is_banking_day)
     invariant if unknown is some(met) { after < met < day and not is_known(met, is_banking_day) }
     invariant knows_between(unknown else after, day, is_banking_day)
 
     answer = is_banking_day(Date.from_day_number(day))
+    if answer == true { certain += 1 }
     if answer != false { possible += 1 }
     if answer is none { unknown = day }
   }
 
-  Tally { possible, unknown }
+  Tally { certain, possible, unknown }
 }
 
 // Returns how many banking days are lacking for `required` to lie between two days, not counting

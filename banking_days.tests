@@ -44,9 +44,10 @@ test "unknown days only matter to a shortfall if the known ones leave one" {
   expect shortfall(day("2026-12-31"), before, 7, england_2027) == 3
 }
 
-test "a tally counts unknown days as banking days, and names the latest" {
+test "a tally counts with and without the unknown days, and names the latest" {
   before = day("2027-01-07")
   expect tally(day("2026-12-29"), before, england_2027)
-    == Tally { possible: 6, unknown: day("2026-12-31") }
-  expect tally(day("2026-12-31"), before, england_2027) == Tally { possible: 4, unknown: none }
+    == Tally { certain: 4, possible: 6, unknown: day("2026-12-31") }
+  expect tally(day("2026-12-31"), before, england_2027)
+    == Tally { certain: 4, possible: 4, unknown: none }
 }

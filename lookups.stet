@@ -57,3 +57,20 @@ pub fn first_chance(from: DayNumber, lookup: readonly fn(Date) -> Bool?) -> Chan
 
   none
 }
+
+// Returns the last day that might be open, from `from` until just before `end`.
+pub fn last_chance(from: DayNumber, end: DayNumber, lookup: readonly fn(Date) -> Bool?) -> Chance? {
+  claim if result is some(found) { from <= found.day < end }
+  claim if result is some(found) {
+    not is_closed(found.day, lookup) and found.is_known == is_known(found.day, lookup)
+  }
+
+  claim every day in (result?.day else from - 1) + 1..end { is_closed(day, lookup) }
+
+  for day in reverse from..end {
+    answer = lookup(Date.from_day_number(day))
+    if answer != false { return Chance { day, is_known: answer is not none } }
+  }
+
+  none
+}

@@ -34,17 +34,6 @@ proof fn the_aim_is_still_right(
   }
 }
 
-// The last day before `end` on which the office is known to send, or `from` if there's none after.
-spec fn last_office_day(from: Int, end: Int, can_send: readonly fn(Date) -> Bool?) -> Int {
-  decreases end - from
-  claim if from < end { from <= result < end }
-  claim result == from or is_open(result, can_send)
-  claim every later in result + 1..end { not is_open(later, can_send) }
-
-  if end - 1 <= from { return from }
-  if is_open(end - 1, can_send) { end - 1 } else { last_office_day(from, end - 1, can_send) }
-}
-
 // No right aim day is earlier than another, so there's only one.
 proof fn no_aim_is_earlier(
   aim_on: Int,

@@ -21,6 +21,18 @@ proof fn known_days_leave_no_doubt(after: Int, before: Int, lookup: readonly fn(
   }
 }
 
+proof fn closed_days_add_nothing(
+  early: Int,
+  late: Int,
+  before: Int,
+  lookup: readonly fn(Date) -> Bool?,
+) {
+  require early <= late < before, every day in early + 1..=late { is_closed(day, lookup) }
+  claim open_between(early, before, lookup) == open_between(late, before, lookup)
+
+  prove open_between(early, late + 1, lookup) == 0
+}
+
 proof fn an_open_day_adds_one(
   early: Int,
   day: Int,
