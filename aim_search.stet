@@ -214,7 +214,15 @@ fn may_go_on(
       return true
     }
 
-    if is_sending == true { break }
+    if is_sending == true {
+      // No earlier day comes next, since this one is in the way.
+      prove every next in start..=day {
+        not may_come_next(next, from + 1, found, is_banking_day, can_send)
+      }
+
+      return false
+    }
+
     if is_banking_day(Date.from_day_number(day)) != false { notice += 1 }
   }
 

@@ -84,24 +84,6 @@ fn earliest_served(
   served
 }
 
-// A hint for `earliest_served`, which names the day that `is_delay` has to find.
-proof fn usual_day_gives_the_delay(
-  delay: Int,
-  due: Int,
-  usual: Int,
-  debit: Int,
-  is_banking_day: readonly fn(Date) -> Bool?,
-) {
-  claim if moves_to(due, usual, is_banking_day)
-      and usual <= debit
-      and is_open(debit, is_banking_day)
-      and knows_between(usual, debit, is_banking_day)
-      and delay
-        == (if debit == usual { 0 } else { open_between(usual, debit, is_banking_day) + 1 }) {
-    is_delay(delay, due, debit, is_banking_day)
-  }
-}
-
 // Returns the debit on its usual day, if that might be served.
 fn kept_debit(
   usual: Chance,
@@ -145,6 +127,7 @@ fn postponed_debit(
   so_far = banking_days.tally(first, usual.day, is_banking_day)
   var notice = so_far.possible + Int(first < usual.day), delay = 0
   var unknown: DayNumber? = none
+  proof an_unserved_debit_leaves_no_surplus(usual.day, period, is_banking_day, start, can_send)
   for debit in usual.day + 1..last_day + 1 {
     invariant notice == most_open_between(first, debit, is_banking_day)
     invariant if unknown is some(day) {
@@ -158,6 +141,10 @@ fn postponed_debit(
 
     invariant none_is_served(usual.day, debit, period, is_banking_day, start, can_send)
     invariant has_no_surplus(debit, period, is_banking_day, start, can_send)
+
+    // These carry the last two invariants past a debit that isn't served.
+    proof too_little_notice_serves_nothing(first, debit, period, is_banking_day, start, can_send)
+    proof the_search_moves_on(usual.day, debit, period, is_banking_day, start, can_send)
 
     answer = is_banking_day(Date.from_day_number(debit))
     if answer == false { continue }
@@ -193,20 +180,6 @@ fn postponed_debit(
   }
 
   none
-}
-
-// Whether no day on which the office might send could give more notice of `debit` than is owed.
-spec fn has_no_surplus(
-  debit: Int,
-  period: Period,
-  is_banking_day: readonly fn(Date) -> Bool?,
-  start: Int,
-  can_send: readonly fn(Date) -> Bool?,
-) -> Bool {
-  every day in start..debit {
-    is_closed(day, can_send)
-      or most_open_between(day, debit, is_banking_day) <= days_owed(period, day)
-  }
 }
 
 // A day that might serve a debit.

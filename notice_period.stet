@@ -21,7 +21,8 @@ part collections, collection_search, aims, aim_search
 
 // The laws are the promises that compare two calls, and the lemmas only help to prove things.
 part laws/no_guess, laws/no_needless_failure, laws/outcomes
-part lemmas/counting, lemmas/way_back, lemmas/collection_outcomes, lemmas/aim_outcomes
+part lemmas/counting, lemmas/collection_search, lemmas/collection_outcomes
+part lemmas/aim_search, lemmas/aim_outcomes
 
 import time { Date, DayNumber }
 import unicode

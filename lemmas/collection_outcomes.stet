@@ -99,6 +99,24 @@ proof fn the_delay_is_the_same(
   }
 }
 
+proof fn the_delay_counts_from_the_due_date(
+  delay: Int,
+  due: Int,
+  debit: Int,
+  lookup: readonly fn(Date) -> Bool?,
+) {
+  require is_delay(delay, due, debit, lookup)
+  claim delay == open_between(due - 1, debit + 1, lookup) - 1
+
+  prove every usual in due..=debit {
+    if moves_to(due, usual, lookup) {
+      open_between(due - 1, debit + 1, lookup) == open_between(usual, debit + 1, lookup) + 1
+    }
+  } by {
+    prove open_between(due - 1, usual, lookup) == 0
+  }
+}
+
 // With every day known, the call finds the one answer that's right.
 proof fn the_right_collection_is_found(
   answer: Collection,
@@ -118,7 +136,12 @@ proof fn the_right_collection_is_found(
   if collection(due, period, is_banking_day, start, can_send) returns found {
     prove is_collection(found, due, period, is_banking_day, start, can_send)
     prove found.debit.day_number() == answer.debit.day_number()
-    prove found.delay == answer.delay
+    prove found.send_on.day_number() == answer.send_on.day_number()
+
+    // Without these, finding that the delays are equal takes a long search.
+    (due_day, debit) = (due.day_number(), answer.debit.day_number())
+    the_delay_counts_from_the_due_date(found.delay, due_day, debit, is_banking_day)
+    the_delay_counts_from_the_due_date(answer.delay, due_day, debit, is_banking_day)
   }
 }
 
@@ -153,24 +176,6 @@ proof fn the_best_is_found(
   if collection(due, period, payer_outcome, start, office_outcome) returns found {
     prove is_collection(found, due, period, payer_outcome, start, office_outcome)
     prove found.debit.day_number() == debit
-  }
-}
-
-proof fn the_delay_counts_from_the_due_date(
-  delay: Int,
-  due: Int,
-  debit: Int,
-  lookup: readonly fn(Date) -> Bool?,
-) {
-  require is_delay(delay, due, debit, lookup)
-  claim delay == open_between(due - 1, debit + 1, lookup) - 1
-
-  prove every usual in due..=debit {
-    if moves_to(due, usual, lookup) {
-      open_between(due - 1, debit + 1, lookup) == open_between(usual, debit + 1, lookup) + 1
-    }
-  } by {
-    prove open_between(due - 1, usual, lookup) == 0
   }
 }
 
