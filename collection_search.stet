@@ -111,14 +111,18 @@ fn postponed_debit(
   start: DayNumber,
   can_send: readonly fn(Date) -> Bool?,
 ) -> Served? {
-  proved require not is_closed(usual.day, is_banking_day)
-  proved require usual.is_known == is_known(usual.day, is_banking_day)
-  proved require none_serves(start, usual.day, period, is_banking_day, can_send)
+  // This isn't a `proved require`, which would reach an importer's proofs and fail for a lookup
+  // that logs.
+  spec is_missed = not is_closed(usual.day, is_banking_day)
+    and usual.is_known == is_known(usual.day, is_banking_day)
+    and none_serves(start, usual.day, period, is_banking_day, can_send)
 
-  claim if result is some(found) {
-    found.usual == usual and is_found(found, usual.day, period, is_banking_day, start, can_send)
-  } else {
-    none_is_served(usual.day, last_day + 1, period, is_banking_day, start, can_send)
+  claim if is_missed {
+    if result is some(found) {
+      found.usual == usual and is_found(found, usual.day, period, is_banking_day, start, can_send)
+    } else {
+      none_is_served(usual.day, last_day + 1, period, is_banking_day, start, can_send)
+    }
   }
 
   // Searching back from every later debit could take hours. So this counts the notice that the
@@ -127,9 +131,10 @@ fn postponed_debit(
   so_far = banking_days.tally(first, usual.day, is_banking_day)
   var notice = so_far.possible + Int(first < usual.day), delay = 0
   var unknown: DayNumber? = none
+  proof a_day_that_might_be_open_adds_one(first, usual.day, is_banking_day)
   proof an_unserved_debit_leaves_no_surplus(usual.day, period, is_banking_day, start, can_send)
   for debit in usual.day + 1..last_day + 1 {
-    invariant notice == most_open_between(first, debit, is_banking_day)
+    invariant if is_missed { notice == most_open_between(first, debit, is_banking_day) }
     invariant if unknown is some(day) {
       usual.day < day < debit
         and not is_known(day, is_banking_day)
@@ -139,10 +144,13 @@ fn postponed_debit(
         and delay == open_between(usual.day, debit, is_banking_day)
     }
 
-    invariant none_is_served(usual.day, debit, period, is_banking_day, start, can_send)
-    invariant has_no_surplus(debit, period, is_banking_day, start, can_send)
+    invariant if is_missed {
+      none_is_served(usual.day, debit, period, is_banking_day, start, can_send)
+        and has_no_surplus(debit, period, is_banking_day, start, can_send)
+    }
 
-    // These carry the last two invariants past a debit that isn't served.
+    // These carry the invariants past a debit that isn't served.
+    proof a_day_that_might_be_open_adds_one(first, debit, is_banking_day)
     proof too_little_notice_serves_nothing(first, debit, period, is_banking_day, start, can_send)
     proof the_search_moves_on(usual.day, debit, period, is_banking_day, start, can_send)
 
@@ -154,18 +162,23 @@ fn postponed_debit(
     if notice >= period.banking_days {
       if latest_serving(debit, period, is_banking_day, first, can_send) is some(send) {
         // A debit that's put off has no notice to spare, so it rests on each day of it.
-        prove most_open_between(send.day, debit, is_banking_day) <= days_owed(period, send.day)
+        in_notice = if so_far.unknown is some(day) and day > send.day { some(day) } else { none }
+        prove if is_missed {
+          is_best(debit, send.day, usual.day, period, is_banking_day, start, can_send)
+            and most_open_between(send.day, debit, is_banking_day) == days_owed(period, send.day)
+        }
+
+        prove if is_missed and usual.is_known and in_notice is none and unknown is none {
+          send.unknown_in_notice is none
+        }
+
         proof usual_day_gives_the_delay(delay, usual.day, usual.day, debit, is_banking_day)
         return Served {
           usual,
           debit,
           send: Chance { day: send.day, is_known: send.is_known },
           delay,
-          unknown_going_back: if so_far.unknown is some(day) and day > send.day {
-            day
-          } else {
-            none
-          },
+          unknown_going_back: in_notice,
 
           // `send` only adds a day if the lookup has lost one that it knew a moment ago.
           unknown_going_forward: unknown else send.unknown_in_notice,
@@ -173,6 +186,7 @@ fn postponed_debit(
       }
 
       // `first` would have served by now, unless a lookup has changed its answers.
+      prove if is_missed { notice < days_owed(period, first) }
       if notice >= period.owed_on(first) { break }
     }
 

@@ -63,8 +63,9 @@ proof fn an_unserved_debit_leaves_no_surplus(
   start: Int,
   can_send: readonly fn(Date) -> Bool?,
 ) {
-  require none_serves(start, debit, period, is_banking_day, can_send)
-  claim has_no_surplus(debit + 1, period, is_banking_day, start, can_send)
+  claim if none_serves(start, debit, period, is_banking_day, can_send) {
+    has_no_surplus(debit + 1, period, is_banking_day, start, can_send)
+  }
 
   prove every day in start..debit {
     most_open_between(day, debit + 1, is_banking_day)
@@ -80,11 +81,12 @@ proof fn the_search_moves_on(
   start: Int,
   can_send: readonly fn(Date) -> Bool?,
 ) {
-  require none_is_served(due, debit, period, is_banking_day, start, can_send)
-  require has_no_surplus(debit, period, is_banking_day, start, can_send)
+  spec is_passed =
+    is_closed(debit, is_banking_day) or none_serves(start, debit, period, is_banking_day, can_send)
 
-  claim if is_closed(debit, is_banking_day)
-      or none_serves(start, debit, period, is_banking_day, can_send) {
+  claim if is_passed
+      and none_is_served(due, debit, period, is_banking_day, start, can_send)
+      and has_no_surplus(debit, period, is_banking_day, start, can_send) {
     none_is_served(due, debit + 1, period, is_banking_day, start, can_send)
       and has_no_surplus(debit + 1, period, is_banking_day, start, can_send)
   }
@@ -94,7 +96,7 @@ proof fn the_search_moves_on(
       most_open_between(day, debit + 1, is_banking_day)
         == most_open_between(day, debit, is_banking_day)
     }
-  } else if none_serves(start, debit, period, is_banking_day, can_send) {
+  } else {
     an_unserved_debit_leaves_no_surplus(debit, period, is_banking_day, start, can_send)
   }
 }

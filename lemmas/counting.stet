@@ -46,6 +46,15 @@ proof fn an_open_day_adds_one(
   prove open_between(day - 1, before, lookup) == open_between(day, before, lookup) + 1
 }
 
+proof fn a_day_that_might_be_open_adds_one(
+  after: Int,
+  day: Int,
+  lookup: readonly fn(Date) -> Bool?,
+) {
+  claim most_open_between(after, day + 1, lookup)
+    == most_open_between(after, day, lookup) + Int(after < day and not is_closed(day, lookup))
+}
+
 proof fn known_days_count_the_same(
   after: Int,
   before: Int,
