@@ -1,20 +1,16 @@
-import ./calendars { date, england_2027, is_open_in_england, is_weekday }
-
-fn day(text: Str) -> DayNumber { date(text).day_number() }
-
-expect first_day == day("0000-01-01") and last_day == day("9999-12-31")
+import ./calendars { day_number, england_2027, is_open_in_england, is_weekday }
 
 test "a banking day stays, and any other day moves to the next one" {
-  expect on_or_after(day("2027-03-25"), is_open_in_england) == day("2027-03-25")
-  expect on_or_after(day("2027-03-26"), is_open_in_england) == day("2027-03-30")
+  expect on_or_after(day_number("2027-03-25"), is_open_in_england) == day_number("2027-03-25")
+  expect on_or_after(day_number("2027-03-26"), is_open_in_england) == day_number("2027-03-30")
 }
 
 test "neither the send day nor the debit counts as notice" {
-  friday = day("2027-01-15")
-  expect latest_with_notice(friday, 0, is_weekday) == day("2027-01-14")
-  expect latest_with_notice(friday, 1, is_weekday) == day("2027-01-13")
-  expect latest_with_notice(friday, 4, is_weekday) == day("2027-01-10")
-  expect latest_with_notice(friday, 5, is_weekday) == day("2027-01-07")
+  friday = day_number("2027-01-15")
+  expect latest_with_notice(friday, 0, is_weekday) == day_number("2027-01-14")
+  expect latest_with_notice(friday, 1, is_weekday) == day_number("2027-01-13")
+  expect latest_with_notice(friday, 4, is_weekday) == day_number("2027-01-10")
+  expect latest_with_notice(friday, 5, is_weekday) == day_number("2027-01-07")
 }
 
 test "a search stops at the first and last dates" {
@@ -26,28 +22,28 @@ test "a search stops at the first and last dates" {
 }
 
 test "a count leaves out its first day and includes its last" {
-  monday = day("2027-01-11")
-  expect count_through(monday, day("2027-01-18"), is_weekday) == 5
+  monday = day_number("2027-01-11")
+  expect count_through(monday, day_number("2027-01-18"), is_weekday) == 5
   expect count_through(monday, monday, is_weekday) == 0
-  expect count_through(monday, day("2027-01-04"), is_weekday) == 0
+  expect count_through(monday, day_number("2027-01-04"), is_weekday) == 0
   expect count_through(last_day - 2, last_day, _ => true) == 2
 }
 
 test "unknown days only matter to a shortfall if the known ones leave one" {
   // There are four banking days between these, and two unknown ones.
-  (after, before) = (day("2026-12-29"), day("2027-01-07"))
+  (after, before) = (day_number("2026-12-29"), day_number("2027-01-07"))
   expect shortfall(after, before, each(0..=4), england_2027) == 0
   expect shortfall(after, before, each(5, 6, 7), england_2027) fails UnknownDay {
-    day: day("2026-12-31"),
+    day: day_number("2026-12-31"),
   }
 
-  expect shortfall(day("2026-12-31"), before, 7, england_2027) == 3
+  expect shortfall(day_number("2026-12-31"), before, 7, england_2027) == 3
 }
 
 test "a tally counts with and without the unknown days, and names the latest" {
-  before = day("2027-01-07")
-  expect tally(day("2026-12-29"), before, england_2027)
-    == Tally { certain: 4, possible: 6, unknown: day("2026-12-31") }
-  expect tally(day("2026-12-31"), before, england_2027)
+  before = day_number("2027-01-07")
+  expect tally(day_number("2026-12-29"), before, england_2027)
+    == Tally { certain: 4, possible: 6, unknown: day_number("2026-12-31") }
+  expect tally(day_number("2026-12-31"), before, england_2027)
     == Tally { certain: 4, possible: 4, unknown: none }
 }

@@ -1,9 +1,11 @@
 // Dates, periods and calendars that the tests share.
 
-import time { Date }
+import time { Date, DayNumber }
 import ./notice_period { Period, shortened_period }
 
 pub fn date(text: Str) -> Date { Date.parse(text) else panic("not a date: {text}") }
+
+pub fn day_number(text: Str) -> DayNumber { date(text).day_number() }
 
 pub fn in_2027(day: Str) -> Date { date("2027-{day}") }
 
