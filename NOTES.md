@@ -31,7 +31,6 @@
   the ban on shorter periods.
 - An agreement may allow 0 banking days. The send day is then the day before the debit.
 - `shortened_period` accepts a period that isn't shorter than the standard, and keeps its agreement.
-- A period's number of days that's negative, or above 2^56, fails with `out_of_range`.
 - An agreement's name is kept as it's written, without trimming. Letters and digits are Unicode's
   letters and decimal digits, so other numerals, such as "½", "①" or "Ⅷ", aren't a name alone.
 - A deadline reports an unknown day on the way back from the debit at once, even if the period is
