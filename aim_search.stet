@@ -92,7 +92,6 @@ fn aim_across_agreement(
   (send_on, debit) = (found.send_on.day_number(), found.debit.day_number())
   proof earlier_days_serve_too(made, send_on, debit, found.period, is_banking_day)
   agreed = go_back(Aim { day: send_on, spare_days: 0 }, found, wanted, made, can_send)
-  prove all_serve(made, found, is_banking_day, can_send)
   if agreed.spare_days == wanted { return agreed }
 
   // The office's next day is before the agreement. If that one serves, so does each earlier one.
@@ -168,7 +167,6 @@ fn go_back(
   for day in reverse earliest..reached.day {
     invariant goes_back_to(aim.day, send_on, wanted, day, can_send)
     invariant day <= aim.day <= reached.day
-    invariant fits(aim, found)
     invariant knows_between(day - 1, send_on, can_send)
     invariant every shut in day..aim.day { is_closed(shut, can_send) }
     invariant aim.spare_days == days_to_spare(aim.day, send_on, can_send)
@@ -209,10 +207,7 @@ fn may_go_on(
     }
 
     is_sending = can_send(Date.from_day_number(day))
-    if is_sending != false and notice >= found.period.owed_on(day) {
-      prove may_come_next(day, from + 1, found, is_banking_day, can_send)
-      return true
-    }
+    if is_sending != false and notice >= found.period.owed_on(day) { return true }
 
     if is_sending == true {
       // No earlier day comes next, since this one is in the way.

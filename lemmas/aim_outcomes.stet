@@ -21,12 +21,15 @@ proof fn the_aim_is_still_right(
 
   (send_on, debit) = (found.send_on.day_number(), found.debit.day_number())
   known_days_count_the_same(aim_on - 1, send_on, can_send, office_outcome)
+
+  // A day that fell short still does.
   prove every day in start..aim_on {
     most_open_between(day, debit, payer_outcome) <= most_open_between(day, debit, is_banking_day)
   } by {
     closed_days_stay_closed(day, debit, is_banking_day, payer_outcome)
   }
 
+  // A day that served still does.
   prove every day in aim_on..=send_on {
     open_between(day, debit, payer_outcome) >= open_between(day, debit, is_banking_day)
   } by {

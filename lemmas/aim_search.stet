@@ -22,14 +22,6 @@ proof fn earlier_days_serve_too(
   }
 
   unknown_days_can_only_add(day, debit, is_banking_day)
-  prove every earlier in from..=day {
-    open_between(earlier, debit, is_banking_day) >= open_between(day, debit, is_banking_day)
-  }
-
-  prove every earlier in from..=day {
-    most_open_between(earlier, debit, is_banking_day)
-      >= most_open_between(day, debit, is_banking_day)
-  }
 }
 
 // The last day before `end` on which the office is known to send, or `from` if there's none after.

@@ -17,6 +17,7 @@ proof fn still_none_serves(
   require none_serves(from, debit, period, is_banking_day, can_send)
   claim none_serves(from, debit, period, payer_outcome, office_outcome)
 
+  // No outcome gives more notice than the most that there could be.
   prove every day in from..debit {
     most_open_between(day, debit, payer_outcome) <= most_open_between(day, debit, is_banking_day)
   } by {
@@ -37,12 +38,6 @@ proof fn still_none_is_served(
   require fills_in(payer_outcome, is_banking_day), fills_in(office_outcome, can_send)
   require none_is_served(due, end, period, is_banking_day, start, can_send)
   claim none_is_served(due, end, period, payer_outcome, start, office_outcome)
-
-  prove every debit in due..end {
-    if none_serves(start, debit, period, is_banking_day, can_send) {
-      none_serves(start, debit, period, payer_outcome, office_outcome)
-    }
-  }
 }
 
 proof fn the_best_is_still_best(
@@ -72,6 +67,8 @@ proof fn the_best_is_still_best(
     payer_outcome,
     office_outcome,
   )
+
+  // Nor is an earlier debit served now.
   still_none_is_served(
     due, debit, period, is_banking_day, start, can_send, payer_outcome, office_outcome,
   )

@@ -156,6 +156,7 @@ proof fn some_outcome_gives_just(
     day => is_open(day, lookup) or (day >= from + 1 and not is_known(day, lookup)),
   )
   if from == after + 1 {
+    // Every unknown day is now open, so the count is the most that it can be.
     count_same(
       days,
       day => is_open(day, lookup) or (day >= from and not is_known(day, lookup)),
